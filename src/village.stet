@@ -1,0 +1,73 @@
+// The parts of a village that never change: its streets, and who lives where.
+
+pub const columns = 6
+pub const rows = 4
+pub const corner_count = columns * rows
+
+// Corners lie on a grid, and are numbered in reading order. Each has one house and one villager,
+// apart from the corner where the pot stands.
+pub type Corner = Int where 0 <= it < corner_count
+
+// How many turns a mouthful lasts, counting the turn in which it's eaten.
+pub type ChewingTime = u8 where 2 <= it <= 4
+
+pub data Village {
+  neighbours: [List<Corner>; corner_count],
+  chewing_times: [ChewingTime; corner_count],
+  pot: Corner,
+  old_woman: Corner,
+} where old_woman != pot and not neighbours[old_woman].has(pot)
+
+pub data Street { from: Corner, to: Corner }
+
+// Returns each corner's neighbours. Every street runs both ways.
+pub fn neighbours_along(streets: [Street]) -> [List<Corner>; corner_count] {
+  var neighbours = [List<Corner>(); corner_count]
+  for street in streets {
+    neighbours[street.from].push(street.to)
+    neighbours[street.to].push(street.from)
+  }
+
+  for edit corners in neighbours { corners.sort() }
+  neighbours
+}
+
+pub fn Village.has_street(self, from: Corner, to: Corner) -> Bool { @neighbours[from].has(to) }
+
+pub fn corner_at(column: Int, row: Int) -> Corner {
+  require 0 <= column < columns and 0 <= row < rows
+
+  row * columns + column
+}
+
+pub fn column_of(corner: Corner) -> Int { corner % columns }
+pub fn row_of(corner: Corner) -> Int { corner / columns }
+
+// The old woman lives in the first column, so that one has only women's names.
+const names: [Str; corner_count] = [
+  "Agnes", "Bram", "Cleo", "Dirk", "Elsa", "Fritz",
+  "Greta", "Hans", "Ida", "Jakob", "Klara", "Lutz",
+  "Mabel", "Nils", "Olga", "Piet", "Quinn", "Rosa",
+  "Sadie", "Till", "Ulla", "Veit", "Wanda", "Xaver",
+]
+
+// Returns what to call whoever is at a corner, in a sentence.
+pub fn Village.name(self, corner: Corner) -> Text {
+  if corner == @pot { return "the pot" }
+  if corner == @old_woman { "Old {names[corner]}" } else { names[corner] }
+}
+
+pub fn initial(corner: Corner) -> Str { names[corner][..1] }
+
+// Finds the corner that a player means by an initial, a name or "pot", in either case.
+pub fn Village.corner_called(self, word: Str) -> Corner? {
+  if word.equals_no_case_ascii("pot") { return @pot }
+  for corner in 0..corner_count {
+    if corner == @pot { continue }
+    if word.equals_no_case_ascii(initial(corner)) or word.equals_no_case_ascii(names[corner]) {
+      return corner
+    }
+  }
+
+  none
+}
