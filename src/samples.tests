@@ -1,4 +1,6 @@
 // Small villages that are drawn by hand, for the tests of every module.
+import random
+import ./rules { Move, Position }
 import ./village { ChewingTime, Corner, Street, Village, corner_count }
 
 pub fn at(letter: u8) -> Corner { letter - 'A' }
@@ -23,3 +25,25 @@ pub fn village_of(roads: Str, pot: u8, chewing_time: ChewingTime = 2) -> Village
 
 // A-B-C-pot
 pub fn lane() -> Village { village_of("ABCD", pot: 'D') }
+
+pub fn eat(letter: u8) -> Move { :eat(at(letter)) }
+pub fn tell(letter: u8) -> Move { :tell(at(letter)) }
+
+pub fn after(village: Village, moves: [Move]) -> Position {
+  rules.play(village, rules.opening(village), moves)
+}
+
+// Returns a village on the corners A to H, with random streets and chewing times. Unlike a seeded
+// village, it may be trivial, hopeless or in pieces.
+pub fn scribbled(seed: Int) -> Village {
+  var rng = random.new(seed), streets = List<Street>()
+  for from in 0..8 {
+    for to in (from + 1)..8 {
+      if to - from <= 3 and rng.chance(0.6) { streets.push(Street { from, to }) }
+    }
+  }
+
+  var chewing_times: [ChewingTime; corner_count] = [2; corner_count]
+  for edit time in chewing_times { time = ChewingTime(rng.between(2, 4)) }
+  Village { neighbours: village.neighbours_along(streets), chewing_times, pot: 7, old_woman: 0 }
+}

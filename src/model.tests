@@ -1,0 +1,70 @@
+// A slow and plain version of the game, written from the README's rules. It keeps the turn on which
+// each eater will have swallowed, where the real rules count down, and it calls none of their code.
+import ./rules { Move }
+import ./village { Corner, Village, corner_count }
+
+pub data Model {
+  village: Village,
+  turn: Int = 1,
+  word: Int,
+  flooded: Set<Int>,
+  swallowed_by: Map<Int, Int> = Map(),
+}
+
+pub fn Model.new(village: Village) -> Model {
+  Model { village, word: village.old_woman, flooded: Set.of([Int(village.pot)]) }
+}
+
+pub fn Model.is_full(self, corner: Int) -> Bool { @turn < (@swallowed_by.get(corner) else 0) }
+
+pub fn Model.is_won(self) -> Bool { @word == @village.pot }
+
+fn Model.touches(self, corner: Int, others: Set<Int>) -> Bool {
+  @village.neighbours[corner].any(neighbour => others.has(neighbour))
+}
+
+pub fn Model.is_over(self) -> Bool {
+  var leads_to_pot = Set.of([Int(@village.pot)])
+  for _ in 0..corner_count {
+    for corner in 0..corner_count {
+      if not @flooded.has(corner) and @touches(corner, leads_to_pot) { leads_to_pot.add(corner) }
+    }
+  }
+
+  @is_won() or not leads_to_pot.has(@word)
+}
+
+// Makes the move if it's allowed, and returns whether it was.
+pub fn Model.make(edit self, move: Move) -> Bool {
+  if @is_over() { return false }
+  match move {
+    :eat(eater) => {
+      eaters = @swallowed_by.count((corner, _) => @is_full(corner))
+      if eaters == 2 or @flooded.has(eater) or @is_full(eater) { return false }
+      if not @touches(eater, @flooded) { return false }
+      @swallowed_by[eater] = @turn + @village.chewing_times[eater]
+      return true
+    }
+    :tell(listener) => {
+      if @is_full(@word) or not @village.neighbours[@word].has(listener) { return false }
+      if @flooded.has(listener) and listener != @village.pot { return false }
+      @word = listener
+    }
+    :wait => {}
+  }
+
+  if @is_won() { return true }
+  before = copy @flooded
+  for corner in 0..corner_count {
+    if @touches(corner, before) and not @is_full(corner) { @flooded.add(corner) }
+  }
+
+  @turn += 1
+  true
+}
+
+pub fn all_moves() -> List<Move> {
+  var moves: List<Move> = [:wait]
+  for corner in 0..corner_count { moves += [:eat(corner), :tell(corner)] }
+  moves
+}

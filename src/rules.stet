@@ -1,0 +1,135 @@
+// The rules of the game. The driver, the solver and the village builder all play through `step`,
+// and no other module can make or change a Position.
+import ./village { Corner, Village, corner_count }
+
+pub const spoon_count = 2
+
+// A turn is any number of orders to eat, and then a `tell` or a `wait`, which ends it.
+pub type Move = eat(Corner) | tell(Corner) | wait
+
+// `mouthful` is the number of turns until the villager has swallowed.
+pub data House { is_buried: Bool = false, mouthful: u8 = 0 }
+
+pub type Houses = [House; corner_count]
+
+// The word is smothered if its holder is buried, and cut off if no open street leads to the pot.
+pub type Outcome = playing | won | smothered | cut_off
+
+pub type Position {
+  pub readonly houses: Houses,
+  pub readonly word: Corner,
+  pub readonly outcome: Outcome,
+}
+
+pub type Refusal =
+  | game_over
+  | pot_cannot_eat
+  | buried(Corner)
+  | mouth_full(Corner)
+  | nothing_to_eat(Corner)
+  | no_spoon
+  | no_street(from: Corner, to: Corner)
+
+// At first only the pot's own corner is under porridge.
+pub fn opening(village: Village) -> Position {
+  var houses = [House {}; corner_count]
+  houses[village.pot].is_buried = true
+  Position { houses, word: village.old_woman, outcome: outcome(village, houses, village.old_woman) }
+}
+
+pub fn House.is_chewing(self) -> Bool { @mouthful > 0 }
+
+pub fn House.can_speak(self) -> Bool { not @is_chewing() and not @is_buried }
+
+pub fn Position.is_lost(self) -> Bool { @outcome is :smothered | :cut_off }
+
+pub fn Position.free_spoons(self) -> Int {
+  spoon_count - @houses.count(house => house.is_chewing())
+}
+
+pub fn has_porridge_at_door(village: Village, houses: Houses, corner: Corner) -> Bool {
+  village.neighbours[corner].any(neighbour => houses[neighbour].is_buried)
+}
+
+// Returns the position after a move, or fails with the reason why the move isn't allowed.
+pub fn step(village: Village, position: Position, move: Move) -> Position {
+  if position.outcome is not :playing { fail Refusal.game_over }
+  match move {
+    :eat(eater) => eat(village, position, eater)
+    :tell(listener) => tell(village, position, listener)
+    :wait => end_turn(village, position.houses, position.word)
+  }
+}
+
+fn eat(village: Village, position: Position, eater: Corner) -> Position {
+  var houses = position.houses
+  if eater == village.pot { fail Refusal.pot_cannot_eat }
+  if houses[eater].is_buried { fail Refusal.buried(eater) }
+  if houses[eater].is_chewing() { fail Refusal.mouth_full(eater) }
+  if not has_porridge_at_door(village, houses, eater) { fail Refusal.nothing_to_eat(eater) }
+  if position.free_spoons() <= 0 { fail Refusal.no_spoon }
+
+  houses[eater].mouthful = village.chewing_times[eater]
+  Position { ..position, houses }
+}
+
+// A listener may have a full mouth, since their ears still work.
+fn tell(village: Village, position: Position, listener: Corner) -> Position {
+  speaker = position.word
+  house = position.houses[speaker]
+  if not house.can_speak() {
+    fail if house.is_buried { Refusal.buried(speaker) } else { Refusal.mouth_full(speaker) }
+  }
+
+  if not village.has_street(speaker, listener) { fail Refusal.no_street(speaker, listener) }
+  if listener == village.pot {
+    return Position { ..position, word: listener, outcome: :won }
+  }
+
+  if position.houses[listener].is_buried { fail Refusal.buried(listener) }
+
+  end_turn(village, position.houses, listener)
+}
+
+// The porridge spreads to every corner where nobody is eating, and then the eaters chew.
+fn end_turn(village: Village, before: Houses, word: Corner) -> Position {
+  var houses = before
+  for corner in 0..corner_count {
+    if before[corner].is_chewing() {
+      houses[corner].mouthful = before[corner].mouthful - 1
+    } else if has_porridge_at_door(village, before, corner) {
+      houses[corner].is_buried = true
+    }
+  }
+
+  Position { houses, word, outcome: outcome(village, houses, word) }
+}
+
+// Judges a game in which the word hasn't reached the pot.
+fn outcome(village: Village, houses: Houses, word: Corner) -> Outcome {
+  if houses[word].is_buried { return :smothered }
+  if has_open_route(village, houses, word) { :playing } else { :cut_off }
+}
+
+// Returns whether unburied houses still lead from a corner to the pot.
+fn has_open_route(village: Village, houses: Houses, from: Corner) -> Bool {
+  var is_reached = [false; corner_count], to_visit: List<Corner> = [from]
+  is_reached[from] = true
+  while to_visit.pop() is some(corner) {
+    for next in village.neighbours[corner] {
+      if next == village.pot { return true }
+      if is_reached[next] or houses[next].is_buried { continue }
+      is_reached[next] = true
+      to_visit.push(next)
+    }
+  }
+
+  false
+}
+
+// Returns the position that some moves lead to from another.
+pub fn play(village: Village, start: Position, moves: [Move]) -> Position {
+  var position = start
+  for move in moves { position = step(village, position, move) }
+  position
+}
