@@ -53,12 +53,66 @@ pub fn has_porridge_at_door(village: Village, houses: Houses, corner: Corner) ->
 
 // Returns the position after a move, or fails with the reason why the move isn't allowed.
 pub fn step(village: Village, position: Position, move: Move) -> Position {
+  claim never panics
+  claim terminates
+
+  // A villager can speak exactly when their mouth is empty and their house is unburied.
+  claim if position.outcome is :playing and move is :tell(listener) {
+    if is_in_earshot(village, position, listener) {
+      succeeds
+        == (position.houses[position.word].mouthful == 0
+          and not position.houses[position.word].is_buried)
+    } else {
+      fails
+    }
+  }
+
+  // The word moves only when it's told, and the game is won only by telling it to the pot.
+  claim if succeeds {
+    result.word == (if move is :tell(listener) { listener } else { position.word })
+      and (result.outcome is :won) == (move == :tell(village.pot))
+  }
+
+  // An order to eat fills one mouth for that villager's chewing time, and changes nothing else.
+  claim if succeeds and move is :eat(eater) {
+    every corner in 0..corner_count {
+      result.houses[corner].is_buried == position.houses[corner].is_buried
+        and result.houses[corner].mouthful
+          == if corner == eater {
+            village.chewing_times[eater]
+          } else {
+            position.houses[corner].mouthful
+          }
+    }
+  }
+
+  claim if succeeds and move is not :eat(_) and result.outcome is not :won {
+    is_one_turn_on(village, position.houses, result.houses)
+  }
+
   if position.outcome is not :playing { fail Refusal.game_over }
   match move {
     :eat(eater) => eat(village, position, eater)
     :tell(listener) => tell(village, position, listener)
     :wait => end_turn(village, position.houses, position.word)
   }
+}
+
+spec fn is_in_earshot(village: Village, position: Position, listener: Corner) -> Bool {
+  village.neighbours[position.word].has(listener)
+    and (listener == village.pot or not position.houses[listener].is_buried)
+}
+
+// The porridge has gone one street farther, except to full mouths, and each of those is one turn
+// nearer to empty.
+spec fn is_one_turn_on(village: Village, before: Houses, after: Houses) -> Bool {
+  every corner in 0..corner_count { has_had_turn(village, before, corner, after[corner]) }
+}
+
+spec fn has_had_turn(village: Village, before: Houses, corner: Corner, after: House) -> Bool {
+  is_reached = any neighbour in village.neighbours[corner] { before[neighbour].is_buried }
+  after.is_buried == (before[corner].is_buried or (is_reached and before[corner].mouthful == 0))
+    and after.mouthful == max(before[corner].mouthful - 1, 0)
 }
 
 fn eat(village: Village, position: Position, eater: Corner) -> Position {
@@ -93,8 +147,14 @@ fn tell(village: Village, position: Position, listener: Corner) -> Position {
 
 // The porridge spreads to every corner where nobody is eating, and then the eaters chew.
 fn end_turn(village: Village, before: Houses, word: Corner) -> Position {
+  claim is_one_turn_on(village, before, result.houses)
+  claim result.word == word and result.outcome is not :won
+
   var houses = before
   for corner in 0..corner_count {
+    invariant every done in 0..corner { has_had_turn(village, before, done, houses[done]) }
+    invariant every later in corner..corner_count { houses[later] == before[later] }
+
     if before[corner].is_chewing() {
       houses[corner].mouthful = before[corner].mouthful - 1
     } else if has_porridge_at_door(village, before, corner) {
@@ -116,7 +176,13 @@ fn has_open_route(village: Village, houses: Houses, from: Corner) -> Bool {
   var is_reached = [false; corner_count], to_visit: List<Corner> = [from]
   is_reached[from] = true
   while to_visit.pop() is some(corner) {
+    invariant to_visit.size + is_reached.count_of(false) <= corner_count + 1
+    decreases to_visit.size + is_reached.count_of(false)
+
+    spec work_left = to_visit.size + is_reached.count_of(false)
     for next in village.neighbours[corner] {
+      invariant to_visit.size + is_reached.count_of(false) == work_left
+
       if next == village.pot { return true }
       if is_reached[next] or houses[next].is_buried { continue }
       is_reached[next] = true
@@ -132,4 +198,36 @@ pub fn play(village: Village, start: Position, moves: [Move]) -> Position {
   var position = start
   for move in moves { position = step(village, position, move) }
   position
+}
+
+// What `play` returns, or none if it refuses a move. Claims use it to speak of whole games.
+pub spec fn played(village: Village, start: Position, moves: [Move]) -> Position? {
+  last = moves.last() else return start
+  before = try played(village, start, moves[..moves.size - 1])
+  if step(village, before, last) returns after { after } else { none }
+}
+
+pub spec fn wins(village: Village, start: Position, moves: [Move]) -> Bool {
+  played(village, start, moves) is some(end) and end.outcome is :won
+}
+
+// No village can be won without eating.
+pub proof fn nobody_wins_hungry(village: Village, moves: [Move]) {
+  require every move in moves { move is not :eat(_) }
+  claim not wins(village, opening(village), moves)
+
+  hungry_games_bury_the_pot(village, moves)
+}
+
+// One turn without eating buries everyone who could have spoken to the pot.
+proof fn hungry_games_bury_the_pot(village: Village, moves: [Move]) {
+  require every move in moves { move is not :eat(_) }
+  claim if played(village, opening(village), moves) is some(end) {
+    end.outcome is not :won
+      and (moves.is_empty() or every corner in 0..corner_count {
+        if village.neighbours[corner].has(village.pot) { end.houses[corner].is_buried }
+      })
+  }
+
+  if not moves.is_empty() { hungry_games_bury_the_pot(village, moves[..moves.size - 1]) }
 }
