@@ -34,6 +34,28 @@ pub fn neighbours_along(streets: [Street]) -> [List<Corner>; corner_count] {
 
 pub fn Village.has_street(self, from: Corner, to: Corner) -> Bool { @neighbours[from].has(to) }
 
+// For each corner, the fewest streets from there to the pot, or `no_route`.
+pub type Distances = [Int; corner_count]
+
+pub const no_route = corner_count  // This is longer than any route.
+
+pub fn distances_to(pot: Corner, neighbours: [List<Corner>; corner_count]) -> Distances {
+  var distances = [no_route; corner_count], frontier: List<Corner> = [pot]
+  for distance in 0..corner_count {
+    for corner in frontier { distances[corner] = distance }
+    var farther = List<Corner>()
+    for corner in frontier {
+      for next in neighbours[corner] {
+        if distances[next] == no_route { farther.push_unique(next) }
+      }
+    }
+
+    frontier = farther
+  }
+
+  distances
+}
+
 pub fn corner_at(column: Int, row: Int) -> Corner {
   require 0 <= column < columns and 0 <= row < rows
 

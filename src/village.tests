@@ -1,4 +1,4 @@
-import ./samples { at, lane }
+import ./samples { at, lane, village_of }
 
 test "a street runs both ways, and only between its ends" {
   expect lane().has_street(at('B'), at('C')) and lane().has_street(at('C'), at('B'))
@@ -23,4 +23,9 @@ test "nobody lives where the pot stands" {
 
 test "the old woman and the pot have names of their own" {
   expect [0, 1, 3].map(corner => lane().name(corner)) == ["Old Agnes", "Bram", "the pot"]
+}
+
+test "distances follow the shortest route" {
+  ring = village_of("ABCDEF AF", pot: 'E')
+  expect distances_to(ring.pot, ring.neighbours)[..7] == [2, 3, 2, 1, 0, 1, no_route]
 }
