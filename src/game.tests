@@ -1,0 +1,47 @@
+import ./samples { after, eat, lane, tell, village_of }
+
+fn game_of(village: Village, moves: [Move]) -> Game {
+  var game = Game.new(village)
+  game.make(moves)
+  game
+}
+
+test "each turn makes one panel, and orders wait for their turn's end" {
+  moves = [eat('C'), tell('B'), :wait, eat('C')]
+  game = game_of(lane(), moves)
+  expect game.panels.map(panel => panel.moves) == [[], [eat('C'), tell('B')], [:wait]]
+  expect game.panels[2].position == after(lane(), moves[..3])
+  expect game.position() == after(lane(), moves)
+  expect game.turn() == 3
+}
+
+test "a refused move takes back the ones that came with it" {
+  var game = Game.new(lane())
+  expect game.make([eat('C'), tell('B'), tell('D')]) fails :no_street(1, 3)
+  expect game == Game.new(lane())
+}
+
+test "undo takes back the orders, and then a turn at a time" {
+  var game = game_of(lane(), [eat('C'), tell('B'), :wait, eat('C')])
+  expect game.undo() and game == game_of(lane(), [eat('C'), tell('B'), :wait])
+  expect game.undo() and game == game_of(lane(), [eat('C'), tell('B')])
+  expect game.undo() and game == Game.new(lane())
+  expect not game.undo()
+}
+
+test "the last rescue can be just before the loss" {
+  game = game_of(lane(), [eat('C'), tell('B'), tell('C'), :wait])
+  expect game.last_rescue() == Rescue { panel: 2, plan: [tell('D')] }
+}
+
+test "the last rescue can be well before the loss" {
+  // Once H is buried, B, C and D all need a spoon until the word comes, and there are only two.
+  place = village_of("AGMNOPBCDE EH HB HC", pot: 'E')
+  game = game_of(place, [eat('D'), :wait, eat('B'), :wait])
+  expect game.position().is_lost() and solver.solve(place, game.panels[1].position) is none
+  expect game.last_rescue()?.panel == 0
+}
+
+test "a hopeless village has no rescue" {
+  expect Game.new(village_of("AB CD", pot: 'D')).last_rescue() is none
+}
