@@ -1,0 +1,79 @@
+// Moves as a player types them, as in "eat B H, tell C". A line has at most one turn.
+import printf
+import ./rules { Move }
+import ./village { Corner, Village, initial }
+
+pub type Mistake = not_a_move | nobody_called(Text) | nobody_named | turn_has_ended
+
+pub fn Mistake.explanation(self) -> Text {
+  match self {
+    :not_a_move => "That isn't a move. Type help to see the moves."
+    :nobody_called(name) => "Nobody here is called {printf.replace_control_chars(name)}."
+    :nobody_named => "Say who, as in \"eat B\" or \"tell C\"."
+    :turn_has_ended => "Telling or waiting ends the turn, so it has to come last on its line."
+  }
+}
+
+pub fn parse(village: Village, line: Str) -> List<Move> {
+  plain = line.lower_ascii().replace(",", " ")
+  words = plain.words().list()
+  var moves = List<Move>(), at = 0
+  while at < words.size {
+    if moves.any(move => move is not :eat(_)) { fail Mistake.turn_has_ended }
+    verb = words[at]
+    if not is_verb(verb) { fail Mistake.not_a_move }
+    at += 1
+
+    var names = List<Str>()
+    while at < words.size and not is_verb(words[at]) {
+      names.push(words[at])
+      at += 1
+    }
+
+    moves += parse_clause(village, verb, names)
+  }
+
+  moves
+}
+
+fn is_verb(word: Str) -> Bool { word is "eat" | "tell" | "wait" }
+
+fn parse_clause(village: Village, verb: Str, names: [Str]) -> List<Move> {
+  match (verb, names) {
+    ("wait", []) => [:wait]
+    (_, []) => fail Mistake.nobody_named
+    ("eat", _) => names.map(name => Move.eat(find(village, name)))
+    ("tell", [name]) => [:tell(find(village, name))]
+    else => fail Mistake.turn_has_ended
+  }
+}
+
+fn find(village: Village, name: Str) -> Corner {
+  village.corner_called(name) else fail Mistake.nobody_called(name)
+}
+
+pub fn format(village: Village, moves: [Move]) -> Text {
+  clauses = moves.map(move => match move {
+    :eat(eater) => "eat {label(village, eater)}"
+    :tell(listener) => "tell {label(village, listener)}"
+    :wait => "wait"
+  })
+
+  clauses.join(", ")
+}
+
+pub fn label(village: Village, corner: Corner) -> Str {
+  if corner == village.pot { "pot" } else { initial(corner) }
+}
+
+// Returns a plan's lines, with one for each turn.
+pub fn format_turns(village: Village, plan: [Move]) -> List<Text> {
+  var lines = List<Text>(), start = 0
+  for at, move in plan {
+    if move is :eat(_) { continue }
+    lines.push(format(village, plan[start..=at]))
+    start = at + 1
+  }
+
+  lines
+}
