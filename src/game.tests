@@ -1,10 +1,4 @@
-import ./samples { after, eat, lane, tell, village_of }
-
-fn game_of(village: Village, moves: [Move]) -> Game {
-  var game = Game.new(village)
-  game.make(moves)
-  game
-}
+import ./samples { after, eat, game_of, lane, tell, village_of }
 
 test "each turn makes one panel, and orders wait for their turn's end" {
   moves = [eat('C'), tell('B'), :wait, eat('C')]

@@ -1,5 +1,6 @@
 // Small villages that are drawn by hand, for the tests of every module.
 import random
+import ./game { Game }
 import ./rules { Move, Position }
 import ./village { ChewingTime, Corner, Street, Village, corner_count }
 
@@ -31,6 +32,12 @@ pub fn tell(letter: u8) -> Move { :tell(at(letter)) }
 
 pub fn after(village: Village, moves: [Move]) -> Position {
   rules.play(village, rules.opening(village), moves)
+}
+
+pub fn game_of(village: Village, moves: [Move]) -> Game {
+  var game = Game.new(village)
+  game.make(moves)
+  game
 }
 
 // Returns a village on the corners A to H, with random streets and chewing times. Unlike a seeded
