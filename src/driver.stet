@@ -1,0 +1,77 @@
+// Answers what a player types. It uses no ports, so main does the reading and printing.
+import ./board
+import ./game { Game }
+import ./notation
+import ./rules { Move }
+import ./solver
+import ./story
+
+const help = """
+  Get the word to the pot. Type a turn on a line, as in "eat K L, tell B".
+    eat K    K takes a spoon and holds back the porridge, but can't speak until they swallow
+    tell B   pass the word to a neighbour, or to the pot, and end the turn
+    wait     end the turn without passing the word
+    hint     ask the solver for this turn's moves
+    solve    let the solver finish the game
+    undo     take back this turn's orders, or the last turn
+    map      show the village again
+    help     show this list
+    quit     stop here
+  {board.key}
+  """
+
+pub type Reply = say(Text) | quit
+
+pub fn greeting(game: Game) -> Text { "{help}\n\n{story.caption(game, 0)}\n{scene(game)}" }
+
+pub fn respond(edit game: Game, line: Str) -> Reply {
+  :say(match line.trim().lower_ascii() {
+    "quit" => return :quit
+    "help" => help
+    "" | "map" => scene(game)
+    "undo" => if game.undo() { scene(game) } else { "There's nothing to take back." }
+    "hint" => match solver.solve(game.village, game.position()) {
+      some(plan) => "Try: {first_turn(game, plan)}"
+      none => too_late(game)
+    }
+    "solve" => match solver.solve(game.village, game.position()) {
+      some(plan) => make_moves(edit game, plan)
+      none => too_late(game)
+    }
+    else => {
+      moves = notation.parse(game.village, line) catch mistake {
+        return :say(mistake.explanation())
+      }
+
+      make_moves(edit game, moves)
+    }
+  })
+}
+
+fn make_moves(edit game: Game, moves: [Move]) -> Text {
+  first = game.turn()
+  game.make(moves) catch refusal { return story.explain(game.village, refusal) }
+
+  var text = ""
+  for turn in first..game.turn() { text.add("Turn {turn}: {story.caption(game, turn)}\n") }
+  text + scene(game)
+}
+
+fn scene(game: Game) -> Text {
+  drawing = "\n{board.draw(game.village, game.position())}\n\n"
+  ending = story.ending(game) else return drawing + board.summary(game.village, game.position())
+  if game.position().is_lost() {
+    "{drawing}{ending} You lose.\n{last_chance(game)}"
+  } else {
+    "{drawing}{ending} You win!"
+  }
+}
+
+fn too_late(game: Game) -> Text { "Nothing can save the village now. {last_chance(game)}" }
+
+fn last_chance(game: Game) -> Text {
+  rescue = game.last_rescue() else return "Rescue was never possible."
+  "Rescue was last possible in panel {rescue.panel}. Turn {rescue.panel + 1} could have been: {first_turn(game, rescue.plan)}"
+}
+
+fn first_turn(game: Game, plan: [Move]) -> Text { notation.format_turns(game.village, plan)[0] }
