@@ -1,0 +1,228 @@
+// Draws the village from above, as it stands at the end of one turn.
+import markup
+import ./figures { Mood }
+import ./game { Game }
+import ./lettering { Style }
+import ./pen { Pen, Point, ring, xy }
+import ./rules { Position }
+import ./village {
+  Corner, Village, column_of, columns, corner_at, corner_count, initial, row_of, rows,
+}
+
+pub const size = xy(940, 690)
+
+const block = 150.0
+const figure_scale = 0.28
+const closest_zoom = 1.9
+
+fn spot(corner: Corner) -> Point {
+  xy(95 + block * F64(column_of(corner)), 140 + block * F64(row_of(corner)))
+}
+
+// `circled` has the corners to draw attention to.
+pub fn draw(game: Game, number: Size, circled: [Corner]) -> Html {
+  village = game.village
+  position = game.panels[number].position
+  before = game.panels[max(number - 1, 0)].position
+
+  // The pot can't hold the word, so the winning bubble stays with whoever said it.
+  speaker = if position.outcome is :won { before.word } else { position.word }
+  var pen = Pen.new(number, shake: 3)
+  pen.scribble(size, :grass)
+  draw_streets(edit pen, village)
+  draw_porridge(edit pen, village, position)
+  for corner in circled { pen.oval(spot(corner) + xy(0, -14), xy(68, 72), :red, 5) }
+  if before.word != position.word { draw_hurry(edit pen, spot(before.word), spot(position.word)) }
+  for corner in 0..corner_count {
+    seed = number * corner_count + corner
+    if corner == village.pot {
+      pen.place(figures.pot(seed, is_cooking: position.outcome is not :won), spot(corner), 0.33)
+    } else {
+      has_spoken = corner == before.word and corner != position.word
+      draw_home(edit pen, seed, village, position, corner, has_spoken)
+    }
+  }
+
+  draw_bubble(edit pen, number, village, position, speaker)
+  pen.finish()
+}
+
+fn draw_streets(edit pen: Pen, village: Village) {
+  var streets = List<List<Point>>()
+  for from, neighbours in village.neighbours {
+    for to in neighbours {
+      if from < to { streets.push(strip(spot(from), spot(to), 12)) }
+    }
+  }
+
+  pen.puddle(streets, :paper, 4)
+}
+
+// Returns the outline of a straight band with round ends.
+fn strip(from: Point, to: Point, radius: F64) -> List<Point> {
+  along = (to - from).normalize_or_zero().scale(radius)
+  across = along.perpendicular()
+  middle = from.mix(to, 0.5)
+  [
+    from - along,
+    from + across,
+    middle + across,
+    to + across,
+    to + along,
+    to - across,
+    middle - across,
+    from - across,
+  ]
+}
+
+fn draw_porridge(edit pen: Pen, village: Village, position: Position) {
+  var pools = List<Point>(), shapes = List<List<Point>>()
+  for corner, house in position.houses {
+    if not house.is_buried { continue }
+    pools.push(spot(corner) + xy(0, -8))
+
+    // A tongue of porridge runs up each street, as far as the next door.
+    for next in village.neighbours[corner] {
+      shapes.push(
+        if position.houses[next].is_buried {
+          strip(spot(corner), spot(next), 52)
+        } else {
+          strip(spot(corner), spot(corner).mix(spot(next), 0.72), 23)
+        }
+      )
+    }
+
+    if is_block_buried(position, corner) { pools.push(spot(corner) + xy(block / 2, block / 2)) }
+  }
+
+  for pool in pools {
+    shapes.push(ring(pool, xy(66, 66), 8))
+    for lump in ring(pool, xy(54, 54), 7) {
+      shapes.push(ring(lump + xy(pen.stray(8), pen.stray(8)), xy(26, 26), 6))
+    }
+  }
+
+  pen.puddle(shapes, :porridge, 5)
+  for pool in pools {
+    for place in [xy(-40, 34), xy(8, 52), xy(46, 24)] {
+      at = pool + place + xy(pen.stray(8), pen.stray(8))
+      pen.curve([at + xy(-11, 3), at + xy(0, -5), at + xy(11, 3)], :honey, 5)
+    }
+  }
+}
+
+// Returns whether a corner is the top left of four that are all buried.
+fn is_block_buried(position: Position, corner: Corner) -> Bool {
+  (column, row) = (column_of(corner), row_of(corner))
+  if column + 1 == columns or row + 1 == rows { return false }
+  [(1, 0), (0, 1), (1, 1)].all(
+    ((right, down)) => position.houses[corner_at(column + right, row + down)].is_buried
+  )
+}
+
+// Draws a fat arrow down the street that the word has just taken.
+fn draw_hurry(edit pen: Pen, from: Point, to: Point) {
+  along = (to - from).normalize_or_zero()
+  across = along.perpendicular()
+
+  // Roofs hide more of an upright street than walls do, so its open stretch is above its middle.
+  middle = from.mix(to, 0.5) + xy(0, if from.x == to.x { -15 } else { 0 })
+  points = [xy(-36, -8), xy(4, -8), xy(0, -23), xy(34, 0), xy(0, 23), xy(4, 8), xy(-36, 8)]
+  pen.polygon(points.map(point => middle + along.scale(point.x) + across.scale(point.y)), :red, 4)
+}
+
+fn draw_home(
+  edit pen: Pen,
+  seed: Int,
+  village: Village,
+  position: Position,
+  corner: Corner,
+  has_spoken: Bool,
+) {
+  at = spot(corner)
+  house = position.houses[corner]
+  roof = figures.roof(seed, corner, "{initial(corner)}{village.chewing_times[corner]}")
+  if house.is_buried {
+    tilt = pen.stray(14)
+    pen.place(roof, at + xy(0, 16), figure_scale, tilt)
+    pen.place(figures.peeping_eyes(seed), at + xy(0, 16), figure_scale, tilt)
+    return
+  }
+
+  pen.place(figures.wall(seed), at, figure_scale)
+  pen.place(roof, at, figure_scale)
+  looks = figures.looks_of(corner, is_old_woman: corner == village.old_woman)
+  head = figures.head(seed, looks, mood(village, position, corner, has_spoken))
+  if not house.is_chewing() {
+    pen.place(head, at, figure_scale, pen.stray(7))
+    return
+  }
+
+  pen.place(figures.spoon(seed, is_full: true), at + xy(40, 26), 0.34, 18)
+  pen.place(head, at + xy(0, 10), 0.36, pen.stray(7))
+  pen.oval(at + xy(-44, 50), xy(17, 17), :red, 4)
+  lettering.write(edit pen, "{house.mouthful}", at + xy(-44, 50), Style {
+    height: 17,
+    ink: :white,
+    weight: 5,
+  })
+}
+
+fn mood(village: Village, position: Position, corner: Corner, has_spoken: Bool) -> Mood {
+  house = position.houses[corner]
+  if house.is_chewing() { return :chewing(house.mouthful) }
+  if position.outcome is :won {
+    return if has_spoken { :shouting } else { :glad }
+  }
+
+  if corner == position.word { return :shouting }
+  if rules.has_porridge_at_door(village, position.houses, corner) { :worried } else { :calm }
+}
+
+// Returns what the word sounds like, from whoever has it.
+fn utterance(position: Position) -> Str {
+  match position.outcome {
+    :playing => if position.houses[position.word].can_speak() { "Stop!" } else { "Mmph!" }
+    :won => "Stop!"
+    :smothered => "Blub!"
+    :cut_off => "Stop?"
+  }
+}
+
+// The bubble trails behind the word, unless it would hide a street or leave the panel.
+fn draw_bubble(edit pen: Pen, seed: Int, village: Village, position: Position, speaker: Corner) {
+  (column, row) = (column_of(speaker), row_of(speaker))
+  is_left_taken = column == 0
+    or (row > 0
+      and column + 1 < columns
+      and village.has_street(speaker, corner_at(column - 1, row - 1)))
+  side: F64 = if is_left_taken { 1 } else { -1 }
+  bubble = figures.bubble(seed, utterance(position), mouth: xy(-side * 125, 215))
+  pen.place(bubble, spot(speaker) + xy(side * 80, -88), 0.35, side * 5)
+}
+
+// The part of the scene that a panel shows.
+pub data View { low: Point, size: Point }
+
+pub const whole = View { low: xy(0, 0), size }
+
+// Closes in on the word and the pot as they near each other, and keeps every eater in sight.
+pub fn close_view(game: Game, number: Size) -> View {
+  position = game.panels[number].position
+  before = game.panels[max(number - 1, 0)].position
+  var low = spot(game.village.pot), high = low
+  for corner, house in position.houses {
+    if house.is_chewing() or corner == position.word or corner == before.word {
+      low = low.min(spot(corner))
+      high = high.max(spot(corner))
+    }
+  }
+
+  // These margins leave room for the bubble.
+  low -= xy(160, 140)
+  high += xy(160, 100)
+  zoom = min(size.x / (high.x - low.x), size.y / (high.y - low.y)).clamp(1, closest_zoom)
+  shown = size.scale(1 / zoom)
+  centred = low.mix(high, 0.5) - shown.scale(0.5)
+  View { low: centred.min(size - shown).max(xy(0, 0)), size: shown }
+}
