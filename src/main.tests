@@ -1,5 +1,5 @@
 // These tests run the real main on a simulated machine.
-import server/scenarios { CommandResult, run_command }
+import server/scenarios { CommandResult, read_file, run_command }
 
 fn with_tool(scene: fn()) { scenarios.run(main, autostart: false, scene) }
 
@@ -16,7 +16,8 @@ const solution_of_3 = """
 
 test "solve prints a line for each turn" with scenarios {
   with_tool(() => {
-    expect run_command("solve 3") == CommandResult { stdout: solution_of_3 }
+    expect run_command("solve 3")
+      == CommandResult { stdout: solution_of_3, stderr: "The comic is in comic.svg\n" }
   })
 }
 
@@ -37,5 +38,32 @@ test "play stops reading at quit, and at the end of the game" with scenarios {
   with_tool(() => {
     expect not run_command("play 3", input: "quit\nsolve\n").stdout.contains("Turn 1:")
     expect not run_command("play 3", input: "wait\nundo\nsolve\n").stdout.contains("You win!")
+  })
+}
+
+test "playing the solver's moves makes the solver's comic" with scenarios {
+  with_tool(() => {
+    _ = run_command("solve 3")
+    _ = run_command("play 3 --out mine.svg", input: solution_of_3)
+    expect read_file("comic.svg") is some(svg) and svg.contains("Lutz tells the pot.")
+    expect read_file("mine.svg") == read_file("comic.svg")
+  })
+}
+
+test "a comic that can't be saved exits with 1" with scenarios {
+  with_tool(() => {
+    result = run_command("solve 3 -o nowhere/comic.svg")
+    expect result.exit_code == 1 and result.stderr.contains("no such file or folder")
+  })
+}
+
+test "at a keyboard, the comic is redrawn after each turn" with scenarios {
+  with_tool(() => {
+    player = scenarios.start_command("play 3", has_terminal: true)
+    player.type_text("eat l q tell b\n")
+    expect scenarios.becomes_true(1s, () => player.terminal_output().contains("turn 2> "))
+    expect read_file("comic.svg") is some(svg) and svg.contains("Old Agnes tells Bram.")
+    player.type_text("quit\n")
+    expect player.wait_for_exit(1s) == 0
   })
 }

@@ -1,0 +1,160 @@
+// Lays a game out as a page of panels.
+import markup
+import ./figures
+import ./game { Game, Rescue }
+import ./lettering { Style }
+import ./notation
+import ./pen { Pen, Point, box, xy }
+import ./scene { View }
+import ./story
+import ./village { Corner }
+
+const panels_across = 2
+const gutter = 44.0
+const title_height = 230.0
+const caption_height = 72.0
+const panel_size = scene.size + xy(0, caption_height)
+const page_width = F64(panels_across) * (panel_size.x + gutter) + gutter
+
+// The picture asks to be shown at this much of its drawn size, so that it fits on a screen.
+const page_scale = 0.7
+
+pub fn draw(game: Game, seed: Int) -> Text {
+  rescue: Rescue? = if game.position().is_lost() { game.last_rescue() } else { none }
+  var pen = Pen.new(seed, shake: 3)
+  draw_title(edit pen, seed)
+  for number in 0..game.panels.size {
+    drawing = if rescue is some(chance) and chance.panel == number {
+      rescue_panel(game, chance)
+    } else {
+      turn_panel(game, number, view_of(game, number), circled: [])
+    }
+
+    pen.place(drawing, panel_origin(number))
+  }
+
+  height = panel_origin(game.panels.size - 1).y + panel_size.y + gutter
+  page(xy(page_width, height), pen.finish()).xml()
+}
+
+fn page(size: Point, drawing: Html) -> Html {
+  (width, height) = (size.x.to_fixed(0), size.y.to_fixed(0))
+  shown = size.scale(page_scale)
+  """
+    <svg xmlns='http://www.w3.org/2000/svg' width='{shown.x.to_fixed(0)}' height='{shown.y.to_fixed(0)}' viewBox='0 0 {width} {height}' stroke-linecap='round' stroke-linejoin='round'>
+    <rect width='{width}' height='{height}' fill='{pen.Ink.paper.color}'/>
+    {drawing}</svg>
+
+    """
+}
+
+fn panel_origin(number: Size) -> Point {
+  place = xy(F64(number % panels_across), F64(number / panels_across))
+  xy(gutter, title_height) + place.times(panel_size + xy(gutter, gutter))
+}
+
+fn draw_title(edit pen: Pen, seed: Int) {
+  middle = page_width / 2
+  lettering.write(edit pen, "Not with your mouth full", xy(middle, 88), Style {
+    height: 58,
+    ink: :porridge,
+    halo: :black,
+    tilt: -1,
+  })
+
+  lettering.write(
+    edit pen,
+    "Village {seed}. Each roof shows an initial and a chewing time.",
+    xy(middle, 182),
+    Style { height: 22, ink: :brown },
+  )
+  pen.place(
+    figures.head(1, figures.looks_of(2, is_old_woman: false), :chewing(3)),
+    xy(165, 115),
+    0.6,
+    -8,
+  )
+  pen.place(figures.pot(1, is_cooking: true), xy(page_width - 165, 135), 0.46, 8)
+}
+
+// A player has to see the whole village to choose a move, or to see why the game was lost.
+fn view_of(game: Game, number: Size) -> View {
+  is_last = number == game.panels.size - 1
+  if is_last and game.position().outcome is not :won {
+    scene.whole
+  } else {
+    scene.close_view(game, number)
+  }
+}
+
+fn turn_panel(game: Game, number: Size, view: View, circled: [Corner]) -> Html {
+  var pen = Pen.new(number, shake: 3)
+  draw_framed(
+    edit pen,
+    scene.draw(game, number, circled),
+    view,
+    scene.size,
+    story.caption(game, number),
+  )
+  pen.oval(xy(40, 34), xy(42, 42), :blue, 7)
+  lettering.write_within(edit pen, "{number}", xy(40, 34), 52, Style {
+    height: 34,
+    ink: :white,
+    weight: 5,
+  })
+
+  for spoon in 0..game.panels[number].position.free_spoons() {
+    pen.place(
+      figures.spoon(spoon, is_full: false),
+      xy(panel_size.x - 68 + 32 * F64(spoon), 63),
+      0.25,
+      12,
+    )
+  }
+
+  pen.finish()
+}
+
+// Draws a caption, the part of a picture that's in view below it, and a border around them both.
+fn draw_framed(edit pen: Pen, picture: Html, view: View, size: Point, caption: Str) {
+  view_box = [view.low.x, view.low.y, view.size.x, view.size.y].map(n => n.to_fixed(1)).join(" ")
+  pen.place(
+    "<svg width='{size.x}' height='{size.y}' viewBox='{view_box}'>{picture}</svg>",
+    xy(0, caption_height),
+  )
+  pen.polygon(box(xy(0, 0), xy(size.x, caption_height + 2)), :white, 7)
+  lettering.write_within(
+    edit pen,
+    caption,
+    xy(size.x / 2, caption_height / 2 + 1),
+    size.x - 200,
+    Style { height: 24 },
+  )
+  pen.polygon(box(xy(1, 0), size + xy(-1, caption_height - 1)), :clear, 12)
+}
+
+// Marks a panel in red, with the turn that should have come next.
+fn rescue_panel(game: Game, rescue: Rescue) -> Html {
+  turn = notation.format_turns(game.village, rescue.plan)[0]
+  var circled = List<Corner>()
+  for move in rescue.plan {
+    if move is :eat(corner) | :tell(corner) { circled.push(corner) }
+    if move is not :eat(_) { break }
+  }
+
+  var pen = Pen.new(rescue.panel, shake: 5)
+  border = box(xy(-12, -12), panel_size + xy(12, 12))
+  pen.zigzag(border + border + [border[0]], :red, 16)
+  pen.add(turn_panel(game, rescue.panel, scene.whole, circled))
+
+  bottom = panel_size.y
+  pen.polygon(box(xy(30, bottom - 40), xy(panel_size.x - 30, bottom + 28)), :red, 7)
+  lettering.write_within(
+    edit pen,
+    "Last chance! Next: {turn}",
+    xy(panel_size.x / 2, bottom - 6),
+    panel_size.x - 110,
+    Style { height: 32, ink: :white, weight: 4.6 },
+  )
+  pen.finish()
+}
