@@ -15,8 +15,10 @@ const block = 150.0
 const figure_scale = 0.28
 const closest_zoom = 1.9
 
+// Each house stands a little off the grid, so that the streets aren't ruler-straight.
 fn spot(corner: Corner) -> Point {
-  xy(95 + block * F64(column_of(corner)), 140 + block * F64(row_of(corner)))
+  on_grid = xy(95 + block * F64(column_of(corner)), 145 + block * F64(row_of(corner)))
+  on_grid + pen.polar(9, 2.4 * F64(corner))
 }
 
 // `circled` has the corners to draw attention to.
@@ -40,6 +42,13 @@ pub fn draw(game: Game, number: Size, circled: [Corner]) -> Html {
     } else {
       has_spoken = corner == before.word and corner != position.word
       draw_home(edit pen, seed, village, position, corner, has_spoken)
+    }
+  }
+
+  for corner, house in position.houses {
+    if before.houses[corner].is_chewing() and not house.is_chewing() {
+      gulp = Style { height: 21, ink: :white, halo: :black, weight: 4.6, tilt: -8 }
+      lettering.write(edit pen, "Gulp", spot(corner) + xy(0, 50), gulp)
     }
   }
 
@@ -91,8 +100,6 @@ fn draw_porridge(edit pen: Pen, village: Village, position: Position) {
         }
       )
     }
-
-    if is_block_buried(position, corner) { pools.push(spot(corner) + xy(block / 2, block / 2)) }
   }
 
   for pool in pools {
@@ -102,6 +109,7 @@ fn draw_porridge(edit pen: Pen, village: Village, position: Position) {
     }
   }
 
+  for middle in sunken_blocks(position) { shapes.push(ring(middle, xy(64, 64), 8)) }
   pen.puddle(shapes, :porridge, 5)
   for pool in pools {
     for place in [xy(-40, 34), xy(8, 52), xy(46, 24)] {
@@ -111,13 +119,24 @@ fn draw_porridge(edit pen: Pen, village: Village, position: Position) {
   }
 }
 
-// Returns whether a corner is the top left of four that are all buried.
-fn is_block_buried(position: Position, corner: Corner) -> Bool {
-  (column, row) = (column_of(corner), row_of(corner))
-  if column + 1 == columns or row + 1 == rows { return false }
-  [(1, 0), (0, 1), (1, 1)].all(
-    ((right, down)) => position.houses[corner_at(column + right, row + down)].is_buried
-  )
+// Returns where to fill the gap in each block that has three or four buried corners.
+fn sunken_blocks(position: Position) -> List<Point> {
+  var middles = List<Point>()
+  for row in 1..rows {
+    for column in 1..columns {
+      var total = xy(0, 0), count = 0
+      for (left, up) in [(0, 0), (1, 0), (0, 1), (1, 1)] {
+        corner = corner_at(column - left, row - up)
+        if not position.houses[corner].is_buried { continue }
+        total += spot(corner)
+        count += 1
+      }
+
+      if count >= 3 { middles.push(total.scale(1 / F64(count))) }
+    }
+  }
+
+  middles
 }
 
 // Draws a fat arrow down the street that the word has just taken.
@@ -126,7 +145,7 @@ fn draw_hurry(edit pen: Pen, from: Point, to: Point) {
   across = along.perpendicular()
 
   // Roofs hide more of an upright street than walls do, so its open stretch is above its middle.
-  middle = from.mix(to, 0.5) + xy(0, if from.x == to.x { -15 } else { 0 })
+  middle = from.mix(to, 0.5) + xy(0, if along.x.abs() < 0.3 { -15 } else { 0 })
   points = [xy(-36, -8), xy(4, -8), xy(0, -23), xy(34, 0), xy(0, 23), xy(4, 8), xy(-36, 8)]
   pen.polygon(points.map(point => middle + along.scale(point.x) + across.scale(point.y)), :red, 4)
 }

@@ -23,6 +23,7 @@ test "cheeks bulge for just as long as a villager chews" {
   moods = game.panels.map(panel => mood(lane(), panel.position, 2, has_spoken: false))
   expect moods == [:worried, :chewing(1), :worried]
   expect last_scene(game_of(lane(), [eat('C'), :wait])).contains("aria-label='1'")
+  expect List.filled_by(3, number => draw(game, number, []).text().count("'Gulp'")) == [0, 0, 1]
 }
 
 test "a close view stays in the scene, and shows the word, the pot and every eater" {

@@ -21,8 +21,10 @@ pub fn caption(game: Game, number: Size) -> Text {
 
   if panel.position.word != before.word {
     "{meal}{holder} tells {village.name(panel.position.word)}."
-  } else if before.houses[before.word].is_chewing() or eaters.has(before.word) {
+  } else if panel.position.houses[before.word].is_chewing() {
     "{meal}{holder} has the word, and a mouthful."
+  } else if before.houses[before.word].is_chewing() {
+    "{meal}{holder} swallows at last."
   } else {
     "{meal}{holder} waits."
   }

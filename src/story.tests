@@ -20,9 +20,9 @@ test "each turn has a caption" {
     "Cleo and Elsa tuck in. Old Agnes waits.",
     "Old Agnes tells Bram.",
     "Cleo tucks in. Bram tells Cleo.",
-    "Cleo has the word, and a mouthful.",
+    "Cleo swallows at last.",
     "Cleo tucks in. Cleo has the word, and a mouthful.",
-    "Cleo has the word, and a mouthful.",
+    "Cleo swallows at last.",
     "Cleo tells the pot.",
   ]
 }
