@@ -1,6 +1,7 @@
 // Lays a game out as a page of panels.
 import markup
 import ./figures
+import ./finale
 import ./game { Game, Rescue }
 import ./lettering { Style }
 import ./notation
@@ -33,7 +34,16 @@ pub fn draw(game: Game, seed: Int) -> Text {
     pen.place(drawing, panel_origin(number))
   }
 
-  height = panel_origin(game.panels.size - 1).y + panel_size.y + gutter
+  var last = game.panels.size - 1
+  if story.ending(game) is some(ending) {
+    last += 1
+    pen.place(
+      closing_panel(game, ending, page_width - gutter - panel_origin(last).x),
+      panel_origin(last),
+    )
+  }
+
+  height = panel_origin(last).y + panel_size.y + gutter
   page(xy(page_width, height), pen.finish()).xml()
 }
 
@@ -112,6 +122,13 @@ fn turn_panel(game: Game, number: Size, view: View, circled: [Corner]) -> Html {
     )
   }
 
+  pen.finish()
+}
+
+fn closing_panel(game: Game, ending: Str, width: F64) -> Html {
+  var pen = Pen.new(game.turn(), shake: 3)
+  size = xy(width, scene.size.y)
+  draw_framed(edit pen, finale.draw(game, size), View { low: xy(0, 0), size }, size, ending)
   pen.finish()
 }
 

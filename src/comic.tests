@@ -1,3 +1,4 @@
+import ./rules { Move }
 import ./samples { eat, game_of, lane, tell }
 
 // Returns each line of lettering, in the order in which it's drawn.
@@ -31,4 +32,17 @@ test "a won game has no mark" {
 test "the same game makes the same comic" {
   game = game_of(lane(), [eat('C'), :wait])
   expect draw(game, Int.min_value()) == draw(game, Int.min_value())
+}
+
+test "a finished game closes with its ending, in a narrow panel or a wide one" {
+  place = samples.village_of("ABCD", pot: 'D', chewing_time: each(2, 3))
+  var start: List<Move> = [eat('C'), tell('B'), tell('C')]
+  if place.chewing_times[2] == 3 { start.push(:wait) }
+  (last, ending) = each(
+    (tell('D'), "The pot stops. Nobody wants supper."),
+    (Move.wait, "The porridge swallows Cleo, word and all."),
+  )
+  expect captions_of(game_of(place, start + [last])).last() == ending
+  expect captions_of(game_of(lane(), [:wait])).last()
+    == "Old Agnes has the word, but no way to the pot."
 }

@@ -160,28 +160,25 @@ pub fn roof(seed: Int, corner: Corner, label: Str) -> Html {
   pen.finish()
 }
 
+// The porridge that laps at a sunken roof.
+pub fn waterline(seed: Int) -> Html {
+  var pen = Pen.new(seed, shake)
+  wave: List<Point> = [
+    xy(-190, -96),
+    xy(-120, -120),
+    xy(-50, -100),
+    xy(40, -112),
+    xy(120, -102),
+    xy(190, -124),
+  ]
+  pen.blob(wave + [xy(170, -50), xy(-170, -50)], :porridge, 0)
+  pen.curve(wave, :honey, outline)
+  pen.finish()
+}
+
 // All that shows of a buried villager is their eyes, under the eaves.
 pub fn peeping_eyes(seed: Int) -> Html {
   var pen = Pen.new(seed, shake)
-  pen.blob(
-    [
-      xy(-190, -96),
-      xy(-120, -128),
-      xy(-50, -102),
-      xy(40, -116),
-      xy(120, -104),
-      xy(190, -128),
-      xy(170, -50),
-      xy(-170, -50),
-    ],
-    :porridge,
-    0,
-  )
-  pen.curve(
-    [xy(-190, -96), xy(-120, -128), xy(-50, -102), xy(40, -116), xy(120, -104), xy(190, -128)],
-    :honey,
-    outline,
-  )
   glance = xy(pen.stray(10), pen.stray(8))
   for side in sides {
     pen.oval(xy(side * 34, -50), xy(29, 32), :white, 11)
@@ -254,7 +251,7 @@ fn draw_sleeping(edit pen: Pen) {
 pub fn bubble(seed: Int, words: Str, mouth: Point) -> Html {
   var pen = Pen.new(seed, shake)
   style = Style { height: 74, ink: :red, weight: 4.8 }
-  radii = xy(lettering.width_of(words, style.height) / 2 + 58, 96)
+  radii = xy(lettering.width_of(words, style.height) * 0.54 + 42, 96)
   across = mouth.normalize_or_zero().perpendicular().scale(46)
   tail = [
     across,

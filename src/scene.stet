@@ -164,6 +164,7 @@ fn draw_home(
   if house.is_buried {
     tilt = pen.stray(14)
     pen.place(roof, at + xy(0, 16), figure_scale, tilt)
+    pen.place(figures.waterline(seed), at + xy(0, 16), figure_scale, tilt)
     pen.place(figures.peeping_eyes(seed), at + xy(0, 16), figure_scale, tilt)
     return
   }
@@ -199,7 +200,7 @@ fn mood(village: Village, position: Position, corner: Corner, has_spoken: Bool) 
 }
 
 // Returns what the word sounds like, from whoever has it.
-fn utterance(position: Position) -> Str {
+pub fn utterance(position: Position) -> Str {
   match position.outcome {
     :playing => if position.houses[position.word].can_speak() { "Stop!" } else { "Mmph!" }
     :won => "Stop!"
