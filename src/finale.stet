@@ -41,7 +41,8 @@ fn draw_victory(edit pen: Pen, game: Game, size: Point) {
   pen.place(figures.bubble(1, "Stop, little pot!", mouth: xy(-150, 410)), xy(middle, 130), 0.75, -3)
   lettering.write(edit pen, "Zzz", xy(middle + 365, 290), Style {
     height: 44,
-    ink: :blue,
+    ink: :white,
+    halo: :black,
     tilt: -25,
   })
 }

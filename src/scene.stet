@@ -18,7 +18,7 @@ const closest_zoom = 1.9
 // Each house stands a little off the grid, so that the streets aren't ruler-straight.
 fn spot(corner: Corner) -> Point {
   on_grid = xy(95 + block * F64(column_of(corner)), 145 + block * F64(row_of(corner)))
-  on_grid + pen.polar(9, 2.4 * F64(corner))
+  on_grid + pen.polar(7, 2.4 * F64(corner))
 }
 
 // `circled` has the corners to draw attention to.
@@ -33,16 +33,18 @@ pub fn draw(game: Game, number: Size, circled: [Corner]) -> Html {
   pen.scribble(size, :grass)
   draw_streets(edit pen, village)
   draw_porridge(edit pen, village, position)
-  for corner in circled { pen.oval(spot(corner) + xy(0, -14), xy(68, 72), :red, 5) }
   if before.word != position.word { draw_hurry(edit pen, spot(before.word), spot(position.word)) }
+  pot = figures.pot(number, is_cooking: position.outcome is not :won)
+  pen.place(pot, spot(village.pot), 0.33)
   for corner in 0..corner_count {
-    seed = number * corner_count + corner
-    if corner == village.pot {
-      pen.place(figures.pot(seed, is_cooking: position.outcome is not :won), spot(corner), 0.33)
-    } else {
-      has_spoken = corner == before.word and corner != position.word
-      draw_home(edit pen, seed, village, position, corner, has_spoken)
-    }
+    if corner == village.pot { continue }
+    has_spoken = corner == before.word and corner != position.word
+    draw_home(edit pen, number * corner_count + corner, village, position, corner, has_spoken)
+  }
+
+  for corner in circled {
+    circle = ring(spot(corner) + xy(0, -14), xy(64, 70), 8)
+    pen.curve(circle + circle[..3], :red, 10)
   }
 
   for corner, house in position.houses {
@@ -109,7 +111,7 @@ fn draw_porridge(edit pen: Pen, village: Village, position: Position) {
     }
   }
 
-  for middle in sunken_blocks(position) { shapes.push(ring(middle, xy(64, 64), 8)) }
+  shapes += patches(position)
   pen.puddle(shapes, :porridge, 5)
   for pool in pools {
     for place in [xy(-40, 34), xy(8, 52), xy(46, 24)] {
@@ -119,9 +121,9 @@ fn draw_porridge(edit pen: Pen, village: Village, position: Position) {
   }
 }
 
-// Returns where to fill the gap in each block that has three or four buried corners.
-fn sunken_blocks(position: Position) -> List<Point> {
-  var middles = List<Point>()
+// Returns shapes that fill the gap in each block that has three or four buried corners.
+fn patches(position: Position) -> List<List<Point>> {
+  var shapes = List<List<Point>>()
   for row in 1..rows {
     for column in 1..columns {
       var total = xy(0, 0), count = 0
@@ -132,11 +134,14 @@ fn sunken_blocks(position: Position) -> List<Point> {
         count += 1
       }
 
-      if count >= 3 { middles.push(total.scale(1 / F64(count))) }
+      radius: F64 = if count == 4 { 92 } else { 66 }
+      if count >= 3 {
+        shapes.push(ring(total.scale(1 / F64(count)), xy(radius, radius), 8))
+      }
     }
   }
 
-  middles
+  shapes
 }
 
 // Draws a fat arrow down the street that the word has just taken.
@@ -217,8 +222,8 @@ fn draw_bubble(edit pen: Pen, seed: Int, village: Village, position: Position, s
       and column + 1 < columns
       and village.has_street(speaker, corner_at(column - 1, row - 1)))
   side: F64 = if is_left_taken { 1 } else { -1 }
-  bubble = figures.bubble(seed, utterance(position), mouth: xy(-side * 125, 215))
-  pen.place(bubble, spot(speaker) + xy(side * 80, -88), 0.35, side * 5)
+  bubble = figures.bubble(seed, utterance(position), mouth: xy(-side * 140, 245))
+  pen.place(bubble, spot(speaker) + xy(side * 78, -90), 0.31, side * 5)
 }
 
 // The part of the scene that a panel shows.
