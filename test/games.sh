@@ -1,0 +1,38 @@
+#!/bin/sh
+# Plays whole games through the built program, $PROGRAM. It runs in an empty folder.
+set -eu
+
+expect_text() {
+  grep -qF -- "$2" "$1" || { echo "seed $seed: expected '$2' in $1"; exit 1; }
+}
+
+expect_svg() {
+  python3 -c 'import sys, xml.etree.ElementTree as xml; xml.parse(sys.argv[1])' "$1"
+}
+
+for seed in $(seq 1 20) -9223372036854775808 9223372036854775807; do
+  # What the solver prints wins in the driver, and both draw the same comic.
+  "$PROGRAM" solve "$seed" --out solved.svg > plan 2> err
+  "$PROGRAM" play "$seed" < plan > out 2> err
+  expect_text out 'You win!'
+  cmp solved.svg comic.svg
+  expect_svg comic.svg
+
+  # Keeping quiet at the last moment loses, and that moment is the one that's marked.
+  { sed '$d' plan; printf 'wait\nwait\n'; } | "$PROGRAM" play "$seed" > out 2> err
+  expect_text out 'You lose.'
+  expect_text out "Rescue was last possible in panel $(($(wc -l < plan) - 1))."
+  expect_text comic.svg 'Last chance! Next: tell pot'
+  expect_svg comic.svg
+done
+
+# A game has no last turn, since whoever has the word can go on eating beside the pot.
+seed=3
+{
+  "$PROGRAM" solve "$seed" --out solved.svg 2> err | sed '$d'
+  for _ in $(seq 1 100); do printf 'eat L, wait\nwait\n'; done
+  echo 'tell pot'
+} > plan
+"$PROGRAM" play "$seed" < plan > out 2> err
+expect_text out 'Turn 207: Lutz tells the pot.'
+expect_svg comic.svg
