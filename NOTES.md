@@ -17,3 +17,19 @@
    is no rescue, there is none.
 6. After a loss, the marked panel is the last one from which I could still have won.
 7. The same seed and the same moves give the same village and the same comic.
+
+## Other rules
+- A village is a grid of 6 by 4 corners. The old woman is in the first column, at least seven
+  streets from the pot, and the pot has more neighbours than there are spoons.
+- No village is won by rushing the word down a shortest route while its messengers eat as the
+  porridge reaches them. In the solver's answer, at least two messengers eat.
+- Panel 0 is the opening, and panel n shows the village after turn n. A finished game has one more,
+  a close-up. Panels close in on the word as it nears the pot, but the last chance, and the last
+  turn of a game that isn't won, show the whole village.
+- Orders to eat may come on lines of their own. A line that's refused changes nothing and costs no
+  turn, and the driver reads on, even from a pipe.
+- The driver stops when the game is won or lost, so a loss can't be undone. After `quit`, or at the
+  end of its input, it saves the turns so far, with no ending and no mark.
+- The comic replaces any file of its name. The exit code is 0 however the game went, 1 if the input
+  can't be read or the comic can't be saved, and 2 for a wrong command line.
+- A game has no limit on its turns, and each adds about 200 KB to the comic.
