@@ -68,8 +68,6 @@ pub fn Game.last_rescue(self) -> Rescue? {
   }
 
   for panel in reverse 0..@panels.size {
-    invariant every later in panel..@panels.size { is_hopeless(@village, @panels[later].position) }
-
     if solver.solve(@village, @panels[panel].position) is some(plan) {
       return Rescue { panel, plan }
     }

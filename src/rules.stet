@@ -152,9 +152,6 @@ fn end_turn(village: Village, before: Houses, word: Corner) -> Position {
 
   var houses = before
   for corner in 0..corner_count {
-    invariant every done in 0..corner { has_had_turn(village, before, done, houses[done]) }
-    invariant every later in corner..corner_count { houses[later] == before[later] }
-
     if before[corner].is_chewing() {
       houses[corner].mouthful = before[corner].mouthful - 1
     } else if has_porridge_at_door(village, before, corner) {

@@ -14,7 +14,6 @@ pub fn solve(village: Village, start: Position) -> List<Move>? {
   var reached: Reached = Map(), next = 0
   reached[start] = []
   while next < reached.size {
-    invariant 0 <= next <= reached.size and reached.has(start)
     invariant has_true_plans(village, start, reached)
     invariant every i in 0..next { is_explored(village, reached, reached.key_at(i)) }
 
@@ -66,16 +65,7 @@ fn all_moves() -> List<Move> {
 
   tells = List.filled_by(corner_count, corner => Move.tell(corner))
   orders = List.filled_by(corner_count, corner => Move.eat(corner))
-  moves = tells + orders + [Move.wait]
-  prove every move: Move { moves.has(move) } by {
-    prove match move {
-      :tell(corner) => moves[corner] == move
-      :eat(corner) => moves[corner_count + corner] == move
-      :wait => moves[2 * corner_count] == move
-    }
-  }
-
-  moves
+  tells + orders + [Move.wait]
 }
 
 // Of two equally short plans, the search finds the one whose moves come first here. So the word
