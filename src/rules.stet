@@ -190,14 +190,7 @@ fn has_open_route(village: Village, houses: Houses, from: Corner) -> Bool {
   false
 }
 
-// Returns the position that some moves lead to from another.
-pub fn play(village: Village, start: Position, moves: [Move]) -> Position {
-  var position = start
-  for move in moves { position = step(village, position, move) }
-  position
-}
-
-// What `play` returns, or none if it refuses a move. Claims use it to speak of whole games.
+// The position that some moves lead to from another, or none if one of them is refused.
 pub spec fn played(village: Village, start: Position, moves: [Move]) -> Position? {
   last = moves.last() else return start
   before = try played(village, start, moves[..moves.size - 1])

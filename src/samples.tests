@@ -31,7 +31,9 @@ pub fn eat(letter: u8) -> Move { :eat(at(letter)) }
 pub fn tell(letter: u8) -> Move { :tell(at(letter)) }
 
 pub fn after(village: Village, moves: [Move]) -> Position {
-  rules.play(village, rules.opening(village), moves)
+  var position = rules.opening(village)
+  for move in moves { position = rules.step(village, position, move) }
+  position
 }
 
 pub fn game_of(village: Village, moves: [Move]) -> Game {
