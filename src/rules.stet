@@ -20,6 +20,9 @@ pub type Position {
   pub readonly word: Corner,
   pub readonly outcome: Outcome,
 }
+  // Nobody eats without one of the two spoons, and nobody is buried with their mouth full.
+  claim eater_count(@houses) <= 2
+  claim every house in @houses { not (house.is_buried and house.mouthful > 0) }
 
 pub type Refusal =
   | game_over
@@ -55,6 +58,13 @@ pub fn has_porridge_at_door(village: Village, houses: Houses, corner: Corner) ->
 pub fn step(village: Village, position: Position, move: Move) -> Position {
   claim never panics
   claim terminates
+
+  // Nothing is allowed once the game is over, and until then waiting always is.
+  claim if position.outcome is not :playing { fails } else if move is :wait { succeeds }
+
+  claim if position.outcome is :playing and move is :eat(eater) {
+    succeeds == may_eat(village, position.houses, eater)
+  }
 
   // A villager can speak exactly when their mouth is empty and their house is unburied.
   claim if position.outcome is :playing and move is :tell(listener) {
@@ -94,8 +104,19 @@ pub fn step(village: Village, position: Position, move: Move) -> Position {
   match move {
     :eat(eater) => eat(village, position, eater)
     :tell(listener) => tell(village, position, listener)
-    :wait => end_turn(village, position.houses, position.word)
+    :wait => end_turn(village, position, position.word)
   }
+}
+
+spec fn eater_count(houses: Houses) -> Int { houses.count(house => house.mouthful > 0) }
+
+// An eater needs an unburied house, an empty mouth, porridge next door and one of the two spoons.
+spec fn may_eat(village: Village, houses: Houses, eater: Corner) -> Bool {
+  eater != village.pot
+    and not houses[eater].is_buried
+    and houses[eater].mouthful == 0
+    and (any neighbour in village.neighbours[eater] { houses[neighbour].is_buried })
+    and eater_count(houses) < 2
 }
 
 spec fn is_in_earshot(village: Village, position: Position, listener: Corner) -> Bool {
@@ -142,14 +163,15 @@ fn tell(village: Village, position: Position, listener: Corner) -> Position {
 
   if position.houses[listener].is_buried { fail Refusal.buried(listener) }
 
-  end_turn(village, position.houses, listener)
+  end_turn(village, position, listener)
 }
 
 // The porridge spreads to every corner where nobody is eating, and then the eaters chew.
-fn end_turn(village: Village, before: Houses, word: Corner) -> Position {
-  claim is_one_turn_on(village, before, result.houses)
+fn end_turn(village: Village, position: Position, word: Corner) -> Position {
+  claim is_one_turn_on(village, position.houses, result.houses)
   claim result.word == word and result.outcome is not :won
 
+  before = position.houses
   var houses = before
   for corner in 0..corner_count {
     if before[corner].is_chewing() {
