@@ -1,6 +1,8 @@
 // The rules of the game. The driver, the solver and the village builder all play through `step`,
 // and no other module can make or change a Position.
-import ./village { Corner, Village, corner_count }
+part proofs/routes
+
+import ./village { Corner, Route, Village, corner_count }
 
 pub const spoon_count = 2
 
@@ -35,6 +37,13 @@ pub type Refusal =
 
 // At first only the pot's own corner is under porridge.
 pub fn opening(village: Village) -> Position {
+  claim every corner, house in result.houses {
+    house.is_buried == (corner == village.pot) and house.mouthful == 0
+  }
+
+  claim result.word == village.old_woman
+  claim result.outcome == verdict(village, result.houses, result.word)
+
   var houses = [House {}; corner_count]
   houses[village.pot].is_buried = true
   Position { houses, word: village.old_woman, outcome: outcome(village, houses, village.old_woman) }
@@ -100,6 +109,12 @@ pub fn step(village: Village, position: Position, move: Move) -> Position {
     is_one_turn_on(village, position.houses, result.houses)
   }
 
+  // The game is lost at the end of a turn, and exactly when the word is buried or cut off.
+  claim if succeeds and move != :tell(village.pot) {
+    result.outcome
+      == if move is :eat(_) { :playing } else { verdict(village, result.houses, result.word) }
+  }
+
   if position.outcome is not :playing { fail Refusal.game_over }
   match move {
     :eat(eater) => eat(village, position, eater)
@@ -136,6 +151,26 @@ spec fn has_had_turn(village: Village, before: Houses, corner: Corner, after: Ho
     and after.mouthful == max(before[corner].mouthful - 1, 0)
 }
 
+spec fn verdict(village: Village, houses: Houses, word: Corner) -> Outcome {
+  if houses[word].is_buried { return :smothered }
+  if can_reach_pot(village, houses, word) { :playing } else { :cut_off }
+}
+
+spec fn can_reach_pot(village: Village, houses: Houses, from: Corner) -> Bool {
+  any last: Corner {
+    can_reach(village, houses, from, last) and village.neighbours[last].has(village.pot)
+  }
+}
+
+// Some route joins the corners, and no house on it is buried.
+spec fn can_reach(village: Village, houses: Houses, from: Corner, to: Corner) -> Bool {
+  any route: Route { route.joins(village, from, to) and is_open(houses, route) }
+}
+
+spec fn is_open(houses: Houses, route: Route) -> Bool {
+  every corner in route.corners { not houses[corner].is_buried }
+}
+
 fn eat(village: Village, position: Position, eater: Corner) -> Position {
   var houses = position.houses
   if eater == village.pot { fail Refusal.pot_cannot_eat }
@@ -169,7 +204,7 @@ fn tell(village: Village, position: Position, listener: Corner) -> Position {
 // The porridge spreads to every corner where nobody is eating, and then the eaters chew.
 fn end_turn(village: Village, position: Position, word: Corner) -> Position {
   claim is_one_turn_on(village, position.houses, result.houses)
-  claim result.word == word and result.outcome is not :won
+  claim result.word == word and result.outcome == verdict(village, result.houses, word)
 
   before = position.houses
   var houses = before
@@ -192,24 +227,85 @@ fn outcome(village: Village, houses: Houses, word: Corner) -> Outcome {
 
 // Returns whether unburied houses still lead from a corner to the pot.
 fn has_open_route(village: Village, houses: Houses, from: Corner) -> Bool {
+  proved require not houses[from].is_buried
+  claim result == can_reach_pot(village, houses, from)
+
   var is_reached = [false; corner_count], to_visit: List<Corner> = [from]
   is_reached[from] = true
+  proof route_starts(village, houses, from)
   while to_visit.pop() is some(corner) {
     invariant to_visit.size + is_reached.count_of(false) <= corner_count + 1
+    invariant is_reached[from] and every waiting in to_visit { is_reached[waiting] }
+    invariant every seen: Corner {
+      if is_reached[seen] { can_reach(village, houses, from, seen) }
+    }
+
+    invariant every seen: Corner {
+      if is_reached[seen] {
+        to_visit.has(seen) or is_searched(village, houses, is_reached, seen)
+      }
+    }
+
     decreases to_visit.size + is_reached.count_of(false)
 
     spec work_left = to_visit.size + is_reached.count_of(false)
-    for next in village.neighbours[corner] {
+    for at, next in village.neighbours[corner] {
       invariant to_visit.size + is_reached.count_of(false) == work_left
+      invariant is_reached[from] and every waiting in to_visit { is_reached[waiting] }
+      invariant every seen: Corner {
+        if is_reached[seen] { can_reach(village, houses, from, seen) }
+      }
+
+      invariant every seen: Corner {
+        if is_reached[seen] and seen != corner {
+          to_visit.has(seen) or is_searched(village, houses, is_reached, seen)
+        }
+      }
+
+      invariant every tried in village.neighbours[corner][..at] {
+        tried != village.pot and (is_reached[tried] or houses[tried].is_buried)
+      }
 
       if next == village.pot { return true }
       if is_reached[next] or houses[next].is_buried { continue }
+      proof route_goes_on(village, houses, from, corner, next)
       is_reached[next] = true
       to_visit.push(next)
     }
   }
 
+  proof no_route_leaves(village, houses, is_reached, from)
   false
+}
+
+// No game is ended too soon. If a lost one went on, its holder couldn't tell the pot, and it would
+// still be lost after the next turn, whoever ate and wherever the word went.
+pub proof fn playing_on_would_not_help(
+  village: Village,
+  houses: Houses,
+  later: Houses,
+  holder: Corner,
+  next: Corner,
+) {
+  require verdict(village, houses, holder) is not :playing
+  require every corner: Corner {
+    if houses[corner].is_buried { later[corner].is_buried }
+  }
+
+  require next == holder or (not houses[holder].is_buried and village.neighbours[holder].has(next))
+  claim houses[holder].is_buried or not village.neighbours[holder].has(village.pot)
+  claim verdict(village, later, next) is not :playing
+
+  if houses[holder].is_buried { return }
+  route_starts(village, houses, holder)
+  prove every route: Route, last: Corner {
+    if route.joins(village, next, last) and is_open(later, route) {
+      can_reach(village, houses, holder, last)
+    }
+  } by {
+    whole = if next == holder { route } else { Route { corners: [holder] + route.corners } }
+    prove whole.joins(village, holder, last) and is_open(houses, whole)
+  }
 }
 
 // The position that some moves lead to from another, or none if one of them is refused.

@@ -34,6 +34,16 @@ pub fn neighbours_along(streets: [Street]) -> [List<Corner>; corner_count] {
 
 pub fn Village.has_street(self, from: Corner, to: Corner) -> Bool { @neighbours[from].has(to) }
 
+// Corners that are walked through in order. Only claims use it, so it may be of any length.
+pub spec data Route { corners: List<Corner> }
+
+// Returns whether the route goes along streets, all the way from one corner to another.
+pub spec fn Route.joins(self, village: Village, from: Corner, to: Corner) -> Bool {
+  @corners.first() == from
+    and @corners.last() == to
+    and every i in 1..@corners.size { village.neighbours[@corners[i - 1]].has(@corners[i]) }
+}
+
 // For each corner, the fewest streets from there to the pot, or `no_route`.
 pub type Distances = [Int; corner_count]
 
