@@ -1,6 +1,6 @@
 // A slow and plain version of the game, written from the README's rules. It keeps the turn on which
 // each eater will have swallowed, where the real rules count down, and it calls none of their code.
-import ./rules { Move }
+import ./rules { Move, Position }
 import ./village { Corner, Village, corner_count }
 
 pub data Model {
@@ -61,6 +61,18 @@ pub fn Model.make(edit self, move: Move) -> Bool {
 
   @turn += 1
   true
+}
+
+pub fn Model.expect_same(self, position: Position) {
+  expect position.word == @word
+  expect (position.outcome == :won) == @is_won()
+  expect (position.outcome == :smothered) == (@flooded.has(@word) and not @is_won())
+  expect (position.outcome != :playing) == @is_over()
+  for corner, house in position.houses {
+    expect house.is_buried == @flooded.has(corner)
+    expect house.is_chewing() == @is_full(corner)
+    if @is_full(corner) { expect @swallowed_by.get(corner) == @turn + house.mouthful }
+  }
 }
 
 pub fn all_moves() -> List<Move> {

@@ -1,4 +1,5 @@
 import random
+import ./builder
 import ./model { Model }
 import ./village { ChewingTime }
 import ./samples { after, at, lane, village_of }
@@ -70,32 +71,46 @@ test "the game is lost when the last route is buried" {
   expect after(village_of("ABCD AGHIJD", pot: 'D'), [order('J'), :wait]).outcome == :playing
 }
 
+// Offers every move to both the rules and the model, and returns where the allowed ones lead.
+fn compare_moves(place: Village, position: Position, plain: Model) -> List<(Position, Model)> {
+  var allowed = List<(Position, Model)>()
+  for move in model.all_moves() {
+    var expected = copy plain
+    is_allowed = expected.make(move)
+    next = step(place, position, move) catch _ {
+      expect not is_allowed
+      continue
+    }
+
+    expect is_allowed
+    expected.expect_same(next)
+    allowed.push((next, expected))
+  }
+
+  allowed
+}
+
 test "every move is judged as the model judges it, all through a random game" (seed: Int) {
   place = samples.scribbled(seed)
   var position = opening(place), plain = Model.new(place), rng = random.new(seed)
   for _ in 0..20 {
-    var allowed = List<(Position, Model)>()
-    for move in model.all_moves() {
-      var expected = copy plain
-      is_allowed = expected.make(move)
-      next = step(place, position, move) catch _ {
-        expect not is_allowed
-        continue
-      }
-
-      expect is_allowed and next.word == expected.word
-      expect (next.outcome == :won) == expected.is_won()
-      expect (next.outcome != :playing) == expected.is_over()
-      for corner, house in next.houses {
-        expect house.is_buried == expected.flooded.has(corner)
-        expect house.is_chewing() == expected.is_full(corner)
-      }
-
-      allowed.push((next, expected))
-    }
-
-    chosen = rng.choice(allowed) else return
+    chosen = rng.choice(compare_moves(place, position, plain)) else return
     position = chosen.0
     plain = chosen.1
+  }
+}
+
+test "every move is judged as the model judges it, in a seeded village" {
+  seed = each(0..16)
+  place = builder.build(seed)
+  for moves in [samples.winning_moves(place), samples.losing_moves(place, seed)] {
+    var position = opening(place), plain = Model.new(place)
+    for move in moves {
+      _ = compare_moves(place, position, plain)
+      position = step(place, position, move)
+      expect plain.make(move)
+    }
+
+    expect compare_moves(place, position, plain).is_empty()
   }
 }

@@ -1,7 +1,9 @@
-// Small villages that are drawn by hand, for the tests of every module.
+// Small villages that are drawn by hand, and games to play, for the tests of every module.
 import random
 import ./game { Game }
+import ./model
 import ./rules { Move, Position }
+import ./solver
 import ./village { ChewingTime, Corner, Street, Village, corner_count }
 
 pub fn at(letter: u8) -> Corner { letter - 'A' }
@@ -55,4 +57,24 @@ pub fn scribbled(seed: Int) -> Village {
   var chewing_times: [ChewingTime; corner_count] = [2; corner_count]
   for edit time in chewing_times { time = ChewingTime(rng.between(2, 4)) }
   Village { neighbours: village.neighbours_along(streets), chewing_times, pot: 7, old_woman: 0 }
+}
+
+pub fn winning_moves(village: Village) -> List<Move> {
+  solver.solve(village, rules.opening(village)) else panic("the village can be won")
+}
+
+// Follows the solver for a while, and then plays at random until the game is lost. Random moves
+// alone would seldom last beyond the first turns.
+pub fn losing_moves(village: Village, seed: Int) -> List<Move> {
+  var rng = random.new(seed), moves = winning_moves(village)
+  moves.truncate(rng.below(moves.size))
+  var position = after(village, moves)
+  choices = model.all_moves().filter(move => move != :tell(village.pot))
+  while not position.is_lost() {
+    move = choices[rng.below(choices.size)]
+    position = rules.step(village, position, move) catch _ { continue }
+    moves.push(move)
+  }
+
+  moves
 }
