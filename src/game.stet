@@ -1,5 +1,5 @@
 // A game so far: the turns that have been played, and where they have led.
-import ./rules { Move, Position, wins }
+import ./rules { Move, Position, played, wins }
 import ./solver { is_hopeless }
 import ./village { Village }
 
@@ -11,8 +11,37 @@ pub type Game {
   pub readonly panels: List<Panel>,
   current: Panel,  // This has the orders of a turn that hasn't ended yet.
 } where panels.size > 0
+  claim @panels[0].moves.is_empty() and @panels[0].position == rules.opening(@village)
+  claim is_turn_by_turn(@village, @panels)
+  claim follows(@village, @panels[@panels.size - 1], @current) and are_orders(@current.moves)
+
+// Each panel after the first has one turn's moves, and is what they make of the panel before.
+spec fn is_turn_by_turn(village: Village, panels: [Panel]) -> Bool {
+  every n in 1..panels.size {
+    is_one_turn(panels[n].moves) and follows(village, panels[n - 1], panels[n])
+  }
+}
+
+spec fn follows(village: Village, before: Panel, panel: Panel) -> Bool {
+  played(village, before.position, panel.moves) == panel.position
+}
+
+spec fn is_one_turn(moves: [Move]) -> Bool {
+  moves.last() is some(last) and last is not :eat(_) and are_orders(moves[..moves.size - 1])
+}
+
+spec fn are_orders(moves: [Move]) -> Bool {
+  every move in moves { move is :eat(_) }
+}
+
+spec fn moves_in(panels: [Panel]) -> [Move] { panels.flat_map(panel => panel.moves) }
+
+// Every move that has been made and not taken back.
+spec fn Game.history(self) -> [Move] { moves_in(@panels) + @current.moves }
 
 pub fn Game.new(village: Village) -> Game {
+  claim result.village == village and result.history().is_empty()
+
   opening = Panel { moves: [], position: rules.opening(village) }
   Game { village, panels: [opening], current: opening }
 }
@@ -26,10 +55,21 @@ pub fn Game.turn(self) -> Int { @panels.size }
 
 // Makes all of the moves, or none of them if the rules refuse one.
 pub fn Game.make(edit self, moves: [Move]) {
+  claim succeeds == (played(@village, old @position(), moves) is not none)
   claim if fails { self == old self }
+  claim if succeeds {
+    @village == old @village and @history() == old @history() + moves
+  }
 
   var current = @current, finished = List<Panel>()
-  for move in moves {
+  for at, move in moves {
+    invariant played(@village, @position(), moves[..at]) == current.position
+    invariant is_turn_by_turn(@village, @panels + finished)
+    invariant follows(@village, finished.last() else @panels[@panels.size - 1], current)
+    invariant are_orders(current.moves)
+    invariant moves_in(finished) + current.moves == @current.moves + moves[..at]
+
+    proof refusal_is_final(@village, @position(), moves, at + 1)
     current.position = rules.step(@village, current.position, move)
     current.moves.push(move)
     if move is not :eat(_) {
@@ -42,8 +82,25 @@ pub fn Game.make(edit self, moves: [Move]) {
   @current = current
 }
 
+proof fn refusal_is_final(village: Village, start: Position, moves: [Move], count: Int) {
+  require 0 <= count <= moves.size
+  claim if played(village, start, moves[..count]) is none { played(village, start, moves) is none }
+
+  if count < moves.size {
+    refusal_is_final(village, start, moves[..moves.size - 1], count)
+  }
+}
+
 // Takes back this turn's orders, or else the last turn. Returns false if nothing has been played.
 pub fn Game.undo(edit self) -> Bool {
+  claim result == (old @panels.size > 1 or old @current.moves.size > 0)
+  claim @village == old @village and @current.moves.is_empty()
+  claim if result and old @current.moves.size == 0 {
+    @panels == (old @panels)[..old @panels.size - 1]
+  } else {
+    @panels == old @panels
+  }
+
   if @current.moves.is_empty() {
     if @panels.size == 1 { return false }
     @panels.truncate(@panels.size - 1)
