@@ -1,4 +1,6 @@
 // A game so far: the turns that have been played, and where they have led.
+part proofs/panels
+
 import ./rules { Move, Position, played, wins }
 import ./solver { is_hopeless }
 import ./village { Village }
@@ -82,15 +84,6 @@ pub fn Game.make(edit self, moves: [Move]) {
   @current = current
 }
 
-proof fn refusal_is_final(village: Village, start: Position, moves: [Move], count: Int) {
-  require 0 <= count <= moves.size
-  claim if played(village, start, moves[..count]) is none { played(village, start, moves) is none }
-
-  if count < moves.size {
-    refusal_is_final(village, start, moves[..moves.size - 1], count)
-  }
-}
-
 // Takes back this turn's orders, or else the last turn. Returns false if nothing has been played.
 pub fn Game.undo(edit self) -> Bool {
   claim result == (old @panels.size > 1 or old @current.moves.size > 0)
@@ -124,6 +117,12 @@ pub fn Game.last_rescue(self) -> Rescue? {
       or is_hopeless(@village, @panels[later].position)
   }
 
+  // A loss in a village that could be won always has a panel to mark, and it comes before the loss.
+  claim if @position().is_lost() and not is_hopeless(@village, rules.opening(@village)) {
+    result is some(rescue) and rescue.panel + 1 < @panels.size and rescue.plan.size > 0
+  }
+
+  proof if @position().is_lost() { only_the_last_panel_is_over(self) }
   for panel in reverse 0..@panels.size {
     if solver.solve(@village, @panels[panel].position) is some(plan) {
       return Rescue { panel, plan }
