@@ -1,4 +1,5 @@
 import ./builder
+import ./model { Model }
 import ./samples { eat, game_of, lane, tell }
 
 fn answer(edit game: Game, line: Str) -> Text {
@@ -59,4 +60,93 @@ test "the solver says when it's too late, until the mistake is undone" {
   expect answer(edit game, "hint") == "Try: eat L, eat Q, tell B"
   expect answer(edit game, "undo") == "There's nothing to take back."
   expect respond(edit game, " QUIT ") == :quit
+}
+
+// What a player may do next. A `u8` picks one of the moves that are allowed.
+type Action =
+  | follow_hint
+  | allowed(u8)
+  | allowed_then(u8, Move)
+  | any_move(Move)
+  | undo
+  | idle(Idle)
+
+type Idle = map | help | hint | gibberish
+type Actions = List<Action> where it.size <= 30
+type SmallSeed = Int where 0 <= it < 8
+
+// Returns the moves of the line that an action types, which has at most one turn.
+fn moves_for(action: Action, edit game: Game, plain: Model) -> List<Move> {
+  choices = plain.allowed_moves()
+  match action {
+    :follow_hint => match answer(edit game, "hint").strip_prefix("Try: ") {
+      some(line) => notation.parse(game.village, line)
+      none => []
+    }
+    :allowed(pick) => [choices[pick % choices.size]]
+    :allowed_then(pick, second) => match choices[pick % choices.size] {
+      :eat(eater) => [:eat(eater), second]
+      else => [second]
+    }
+    :any_move(move) => [move]
+    :undo | :idle(_) => []
+  }
+}
+
+// Replays the moves that stand on the model, and expects a panel for each of their turns.
+fn expect_panels(game: Game, history: [Move]) {
+  var plain = Model.new(game.village), number = 0, start = 0
+  plain.expect_same(game.panels[0].position)
+  for at, move in history {
+    expect plain.make(move)
+    if move is :eat(_) { continue }
+    number += 1
+    expect game.panels[number].moves == history[start..=at]
+    plain.expect_same(game.panels[number].position)
+    start = at + 1
+  }
+
+  expect game.panels.size == number + 1
+  plain.expect_same(game.position())
+}
+
+test "any mix of moves, refused lines and undo leaves the model's panels" (
+  seed: SmallSeed,
+  actions: Actions,
+) {
+  place = builder.build(seed)
+  var game = Game.new(place), history = List<Move>()
+  for action in actions {
+    plain = model.after(place, history) else panic("the history has only allowed moves")
+
+    // main would stop at the end of a game. Undoing it here lets the other actions be tried.
+    if action is :undo or game.is_over() {
+      expect (answer(edit game, "undo") == "There's nothing to take back.") == history.is_empty()
+      _ = history.pop()
+      while history.last() is some(:eat(_)) { _ = history.pop() }
+    } else if action is :idle(idle) {
+      _ = answer(edit game, idle.name)
+    } else {
+      moves = moves_for(action, edit game, plain)
+      reply = answer(edit game, notation.format(place, moves))
+      is_allowed = model.after(place, history + moves) is not none
+      expect reply.contains(board.draw(place, game.position())) == is_allowed
+      if is_allowed { history += moves }
+    }
+
+    expect_panels(game, history)
+  }
+}
+
+test "a line that's refused at its end takes back the orders at its start" {
+  (line, reason) = each(
+    ("eat l q v, tell d", "Both spoons are in use."),
+    ("eat l x", "Xaver is under the porridge."),
+    ("eat l, tell k", "No street leads from Cleo to Klara."),
+    ("eat l, tell", `Say who, as in "eat B" or "tell C".`),
+    ("eat l, wait, eat q", "Telling or waiting ends the turn, so it has to come last on its line."),
+  )
+  before = game_of(builder.build(3), [eat('L'), eat('Q'), tell('B'), tell('C')])
+  var game = copy before
+  expect answer(edit game, line) == reason and game == before
 }

@@ -63,6 +63,23 @@ pub fn Model.make(edit self, move: Move) -> Bool {
   true
 }
 
+pub fn Model.allowed_moves(self) -> List<Move> {
+  all_moves().filter(move => {
+    var next = copy self
+    next.make(move)
+  })
+}
+
+// Returns none if one of the moves is refused.
+pub fn after(village: Village, moves: [Move]) -> Model? {
+  var game = Model.new(village)
+  for move in moves {
+    if not game.make(move) { return none }
+  }
+
+  game
+}
+
 pub fn Model.expect_same(self, position: Position) {
   expect position.word == @word
   expect (position.outcome == :won) == @is_won()
