@@ -39,6 +39,65 @@ test "the old woman lives at the edge, and streets join nearby corners without c
   }
 }
 
+// Grows every route from the old woman's door by a street at a time, until some reach the pot.
+fn shortest_routes(place: Village) -> List<List<Corner>> {
+  var routes: List<List<Corner>> = [[place.old_woman]]
+  while not routes.is_empty() and not routes.any(route => route.has(place.pot)) {
+    routes = routes.flat_map(route => {
+      onward = place.neighbours[route[route.size - 1]].filter(next => not route.has(next))
+      onward.map(next => route + [next])
+    })
+  }
+
+  routes.filter(route => route.has(place.pot))
+}
+
+fn model_rush_wins(place: Village, route: [Corner]) -> Bool {
+  var game = Model.new(place)
+  for next in 1..route.size {
+    loop {
+      for messenger in route[next..] { _ = game.make(:eat(messenger)) }
+      if game.make(:tell(route[next])) { break }
+      if not game.make(:wait) { return false }
+    }
+  }
+
+  game.is_won()
+}
+
+// These are the promises in NOTES.md, with its numbers and none of the builder's helpers.
+fn expect_puzzle(place: Village) {
+  routes = shortest_routes(place)
+  expect "AGMS".contains(village.initial(place.old_woman))
+  expect routes[0].size - 1 >= 7
+  expect Set.of(place.neighbours[place.pot]).size > 2
+  expect not routes.any(route => model_rush_wins(place, route))
+
+  plan = samples.winning_moves(place)
+  corners = List.filled_by(corner_count, corner => Corner(corner))
+  expect model.after(place, plan) is some(end) and end.is_won()
+  expect corners.count(corner => plan.has(:eat(corner)) and plan.has(:tell(corner))) >= 2
+}
+
+test "in the first hundred villages, the pot is far off, and can't be shut in or rushed" {
+  expect_puzzle(build(each(0..100)))
+}
+
+test "in any seed's village, the pot is far off, and can't be shut in or rushed" (seed: Int) {
+  expect_puzzle(build(seed))
+}
+
+test "the builder and the model agree on which of the drawn villages can be rushed" {
+  var rng = random.new(1), verdicts = List<Bool>()
+  while verdicts.size < 40 {
+    place = draw_village(edit rng) else continue
+    expect is_rushed(place) == shortest_routes(place).any(route => model_rush_wins(place, route))
+    verdicts.push(is_rushed(place))
+  }
+
+  expect verdicts.has(true) and verdicts.has(false)
+}
+
 test "a seed always gives the same village, and another seed gives another" {
   expect build(7) == build(7) and build(7) != build(8)
 }
