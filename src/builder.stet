@@ -16,6 +16,7 @@ const diagonal_chance = 0.25
 
 pub fn build(seed: Int) -> Village {
   claim not is_hopeless(result, opening(result))
+  claim is_well_laid_out(result)
 
   var rng = random.new(seed)
   loop {
@@ -29,8 +30,15 @@ pub fn build(seed: Int) -> Village {
   }
 }
 
+// Streets run both ways, and the old woman is in the first column, seven or more from the pot.
+spec fn is_well_laid_out(place: Village) -> Bool {
+  village.run_both_ways(place.neighbours) and place.old_woman % columns == 0 and place.is_far(7)
+}
+
 // Returns none if the streets that were drawn don't make a likely village.
 fn draw_village(edit rng: Rng) -> Village? {
+  claim if result is some(place) { is_well_laid_out(place) }
+
   old_woman = corner_at(0, rng.below(rows))
   pot = corner_at(rng.between(columns - 2, columns - 1), rng.between(1, rows - 2))
   neighbours = village.neighbours_along(draw_streets(edit rng))
@@ -45,7 +53,9 @@ fn draw_village(edit rng: Rng) -> Village? {
 
   var chewing_times: [ChewingTime; corner_count] = [2; corner_count]
   for edit time in chewing_times { time = ChewingTime(rng.between(2, 4)) }
-  Village { neighbours, chewing_times, pot, old_woman }
+  place = Village { neighbours, chewing_times, pot, old_woman }
+  proof village.no_route_is_shorter(place, distances)
+  place
 }
 
 // A block has at most one diagonal, so streets never cross.

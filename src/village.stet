@@ -22,14 +22,22 @@ pub data Street { from: Corner, to: Corner }
 
 // Returns each corner's neighbours. Every street runs both ways.
 pub fn neighbours_along(streets: [Street]) -> [List<Corner>; corner_count] {
+  claim run_both_ways(result)
+
   var neighbours = [List<Corner>(); corner_count]
   for street in streets {
+    invariant run_both_ways(neighbours)
+
     neighbours[street.from].push(street.to)
     neighbours[street.to].push(street.from)
   }
 
   for edit corners in neighbours { corners.sort() }
   neighbours
+}
+
+pub spec fn run_both_ways(neighbours: [List<Corner>; corner_count]) -> Bool {
+  every from: Corner, to: Corner { neighbours[from].has(to) == neighbours[to].has(from) }
 }
 
 pub fn Village.has_street(self, from: Corner, to: Corner) -> Bool { @neighbours[from].has(to) }
@@ -50,20 +58,85 @@ pub type Distances = [Int; corner_count]
 pub const no_route = corner_count  // This is longer than any route.
 
 pub fn distances_to(pot: Corner, neighbours: [List<Corner>; corner_count]) -> Distances {
+  claim result[pot] == 0 and has_no_shortcut(neighbours, result)
+
   var distances = [no_route; corner_count], frontier: List<Corner> = [pot]
   for distance in 0..corner_count {
-    for corner in frontier { distances[corner] = distance }
-    var farther = List<Corner>()
-    for corner in frontier {
-      for next in neighbours[corner] {
-        if distances[next] == no_route { farther.push_unique(next) }
+    invariant every known in distances { 0 <= known < distance or known == no_route }
+    invariant every corner in frontier { distances[corner] == no_route }
+    invariant if distance == 0 { frontier.has(pot) } else { distances[pot] == 0 }
+    invariant every from: Corner, to: Corner {
+      if neighbours[from].has(to) and distances[to] > distances[from] + 1 {
+        frontier.has(to) and distances[from] == distance - 1
       }
     }
 
-    frontier = farther
+    spec before = distances
+    for at, corner in frontier {
+      invariant every other: Corner {
+        distances[other] == if frontier[..at].has(other) { distance } else { before[other] }
+      }
+
+      distances[corner] = distance
+    }
+
+    frontier = unmeasured_beside(frontier, neighbours, distances)
   }
 
   distances
+}
+
+// Returns the neighbours of some corners that have no distance yet.
+fn unmeasured_beside(
+  corners: [Corner],
+  neighbours: [List<Corner>; corner_count],
+  distances: Distances,
+) -> List<Corner> {
+  claim every next in result { distances[next] == no_route }
+  claim every corner in corners {
+    every next in neighbours[corner] { distances[next] != no_route or result.has(next) }
+  }
+
+  var farther = List<Corner>()
+  for corner in corners {
+    for next in neighbours[corner] {
+      if distances[next] == no_route { farther.push_unique(next) }
+    }
+  }
+
+  farther
+}
+
+pub spec fn has_no_shortcut(
+  neighbours: [List<Corner>; corner_count],
+  distances: Distances,
+) -> Bool {
+  every from: Corner, to: Corner {
+    if neighbours[from].has(to) { distances[to] <= distances[from] + 1 }
+  }
+}
+
+// Every route from the old woman to the pot takes at least this many streets.
+pub spec fn Village.is_far(self, streets: Int) -> Bool {
+  every route: Route {
+    if route.joins(self, @old_woman, @pot) { route.corners.size - 1 >= streets }
+  }
+}
+
+pub proof fn no_route_is_shorter(village: Village, distances: Distances) {
+  require run_both_ways(village.neighbours)
+  require distances[village.pot] == 0 and has_no_shortcut(village.neighbours, distances)
+  claim village.is_far(distances[village.old_woman])
+
+  prove every route: Route {
+    if route.joins(village, village.old_woman, village.pot) {
+      route.corners.size - 1 >= distances[village.old_woman]
+    }
+  } by {
+    prove every i in 0..route.corners.size {
+      distances[village.old_woman] <= distances[route.corners[i]] + i
+    }
+  }
 }
 
 pub fn corner_at(column: Int, row: Int) -> Corner {
