@@ -17,6 +17,25 @@ pub fn Model.new(village: Village) -> Model {
 
 pub fn Model.is_full(self, corner: Int) -> Bool { @turn < (@swallowed_by.get(corner) else 0) }
 
+pub fn Model.turns_to_chew(self, corner: Int) -> Int {
+  max((@swallowed_by.get(corner) else 0) - @turn, 0)
+}
+
+// Returns a villager's initial and chewing time, as in K2.
+pub fn Model.roof(self, corner: Int) -> Text {
+  "{Char(u8('A' + corner))}{@village.chewing_times[corner]}"
+}
+
+// Lists each street once, from its lower corner.
+pub fn Model.streets(self) -> List<(Int, Int)> {
+  var streets = List<(Int, Int)>()
+  for from, neighbours in @village.neighbours {
+    for to in neighbours { streets.push_unique((min(from, to), max(from, to))) }
+  }
+
+  streets
+}
+
 pub fn Model.is_won(self) -> Bool { @word == @village.pot }
 
 fn Model.touches(self, corner: Int, others: Set<Int>) -> Bool {
@@ -87,8 +106,7 @@ pub fn Model.expect_same(self, position: Position) {
   expect (position.outcome != :playing) == @is_over()
   for corner, house in position.houses {
     expect house.is_buried == @flooded.has(corner)
-    expect house.is_chewing() == @is_full(corner)
-    if @is_full(corner) { expect @swallowed_by.get(corner) == @turn + house.mouthful }
+    expect house.is_chewing() == @is_full(corner) and house.mouthful == @turns_to_chew(corner)
   }
 }
 
