@@ -1,3 +1,5 @@
+import ./svg
+
 fn scrawl(seed: Int) -> Text {
   var pen = Pen.new(seed, shake: 5)
   pen.oval(xy(50, 50), xy(40, 30), :red, 6)
@@ -19,4 +21,14 @@ test "only a closed curve comes back to its start" {
   points = [xy(0, 0), xy(100, 0), xy(0, 100)]
   expect smooth_path(points, is_closed: true).ends_with(" 0,0")
   expect smooth_path(points, is_closed: false).ends_with(" 0,100")
+}
+
+test "a placed drawing is moved, turned clockwise and scaled, and covers what's under it" {
+  var bar = Pen.new(0, shake: 0), pen = Pen.new(0, shake: 0)
+  bar.polygon(box(xy(0, -1), xy(10, 1)), :red, 1)
+  pen.oval(xy(50, 50), xy(30, 30), :blue, 1)
+  pen.place(bar.finish(), xy(50, 50), scale: 2, tilt: 90)
+  picture = svg.parse("<svg viewBox='0 0 99 99'>{pen.finish().text()}</svg>").picture
+  expect [xy(50, 69), xy(50, 71), xy(60, 50), xy(78, 78)].map(point => picture.fill_at(point))
+    == [:red, :blue, :blue, :clear]
 }

@@ -1,0 +1,154 @@
+// Reads the comic's SVG back into shapes and lettering, so that tests can ask what's drawn where.
+// It knows only the SVG that the pen writes, and nothing about the game.
+import ./pen { Ink, Point, xy }
+
+// A curve's control points are taken as part of its outline, since they lie close to it.
+pub data Shape { points: List<Point>, fill: Ink, stroke: Ink, low: Point, high: Point }
+
+// `layer` is the number of shapes that were drawn before it.
+pub data Label { text: Text, at: Point, size: Point, layer: Size }
+
+pub data Picture { shapes: List<Shape> = [], labels: List<Label> = [] }
+
+pub data Area { low: Point, size: Point }
+
+// A nested picture, in its own coordinates. `view` is the part of it that fills `area` on the page.
+pub data Inset { area: Area, view: Area, picture: Picture = Picture {} }
+
+pub data Page { size: Point, picture: Picture = Picture {}, insets: List<Inset> = [] }
+
+pub fn Shape.middle(self) -> Point { @low.mix(@high, 0.5) }
+
+pub fn Shape.surrounds(self, point: Point) -> Bool {
+  if not (@low.x < point.x < @high.x and @low.y < point.y < @high.y) { return false }
+  var is_inside = false, from = @points[@points.size - 1]
+  for to in @points {
+    if (from.y > point.y) != (to.y > point.y) {
+      crossing = from.mix(to, (point.y - from.y) / (to.y - from.y))
+      if crossing.x > point.x { is_inside = not is_inside }
+    }
+
+    from = to
+  }
+
+  is_inside
+}
+
+pub fn Shape.covers(self, point: Point) -> Bool { @fill != :clear and @surrounds(point) }
+
+// Returns the colour on top at a point, leaving out lines and lettering.
+pub fn Picture.fill_at(self, point: Point) -> Ink {
+  @shapes.last_where(shape => shape.covers(point))?.fill else :clear
+}
+
+// Returns whether a label's middle and edges are clear of all that was drawn after it.
+pub fn Picture.shows(self, label: Label) -> Bool {
+  [xy(0, 0), xy(-0.5, 0), xy(0.5, 0), xy(0, -0.5), xy(0, 0.5)].all(part => {
+    point = label.at + label.size.times(part)
+    not @shapes[label.layer..].any(shape => shape.covers(point))
+  })
+}
+
+pub fn Area.has(self, point: Point) -> Bool {
+  0 <= point.x - @low.x <= @size.x and 0 <= point.y - @low.y <= @size.y
+}
+
+// `axis` is where a step along x goes, which gives both the scale and the tilt.
+data Transform { origin: Point = xy(0, 0), axis: Point = xy(1, 0) }
+
+fn Transform.apply(self, point: Point) -> Point { @origin + point.rotate(@axis) }
+
+fn Transform.then(self, steps: Str) -> Transform {
+  var next = self
+  for step in steps.words() {
+    (name, some(argument)) = step.trim_suffix(")").cut('(') else panic("a step has brackets")
+    match name {
+      "translate" => next.origin = next.apply(point_of(argument))
+      "rotate" => next.axis = next.axis.rotate(pen.polar(1, number(argument).to_radians()))
+      "scale" => next.axis = next.axis.scale(number(argument))
+      else => panic("the pen writes no other transform")
+    }
+  }
+
+  next
+}
+
+pub fn parse(source: Str) -> Page {
+  tags = source.split('<').list()
+  var page = Page { size: view_of(tags[1]).size }, open: List<Transform> = [Transform {}]
+  var is_in_inset = false
+  for tag in tags[2..] {
+    here = open[open.size - 1].then(attribute(tag, "transform") else "")
+    if tag.starts_with("svg") {
+      size = xy(number(required(tag, "width")), number(required(tag, "height")))
+      page.insets.push(Inset { area: Area { low: here.origin, size }, view: view_of(tag) })
+      open.push(Transform {})
+      is_in_inset = true
+    } else if tag.starts_with("/") {
+      _ = open.pop()
+      if tag.starts_with("/svg") { is_in_inset = false }
+    } else {
+      if tag.starts_with("g") { open.push(here) }
+      edit picture = if is_in_inset {
+        page.insets[page.insets.size - 1].picture
+      } else {
+        page.picture
+      }
+
+      picture.add(tag, here)
+    }
+  }
+
+  expect open.is_empty()
+  page
+}
+
+fn Picture.add(edit self, tag: Str, here: Transform) {
+  if attribute(tag, "aria-label") is some(text) {
+    size = xy(0, 20 * here.axis.length())
+    @labels.push(Label { text, at: here.origin, size, layer: @shapes.size })
+  } else if tag.starts_with("path") and attribute(tag, "fill") is none {
+    // This is a letter. A label is centred, so its first letter gives its width.
+    edit label = @labels[@labels.size - 1]
+    label.size.x = max(label.size.x, 2 * (label.at.x - here.origin.x))
+  } else if tag.starts_with("path") {
+    @shapes.push(shape_of(tag, here))
+  }
+}
+
+const path_separators = ascii_set("MCQZ ")
+
+fn shape_of(tag: Str, here: Transform) -> Shape {
+  pairs = required(tag, "d").trim_suffix("h.1").split_in(path_separators)
+  points = pairs.filter(pair => not pair.is_empty()).map(pair => here.apply(point_of(pair)))
+  var low = points[0], high = points[0]
+  for point in points {
+    low = low.min(point)
+    high = high.max(point)
+  }
+
+  Shape { points, fill: ink_of(tag, "fill"), stroke: ink_of(tag, "stroke"), low, high }
+}
+
+fn ink_of(tag: Str, name: Str) -> Ink {
+  color = required(tag, name)
+  Ink.all.first_where(ink => ink.color == color) else panic("the pen has no other ink")
+}
+
+fn view_of(tag: Str) -> Area {
+  numbers = required(tag, "viewBox").words().map(word => number(word))
+  Area { low: xy(numbers[0], numbers[1]), size: xy(numbers[2], numbers[3]) }
+}
+
+fn attribute(tag: Str, name: Str) -> Str? { (try tag.cut_text(" {name}='").1).cut('\'').0 }
+
+fn required(tag: Str, name: Str) -> Str {
+  attribute(tag, name) else panic("an attribute is missing")
+}
+
+fn point_of(pair: Str) -> Point {
+  (x, some(y)) = pair.cut(',') else panic("a point has a comma")
+  xy(number(x), number(y))
+}
+
+fn number(text: Str) -> F64 { text.to_float() else panic("this should be a number") }
