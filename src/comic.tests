@@ -1,5 +1,10 @@
+import ./builder
+import ./model { Model }
+import ./readback
 import ./rules { Move }
 import ./samples { eat, game_of, lane, tell }
+import ./svg { Area, Inset, Page }
+import ./village { Village }
 
 // Returns each line of lettering, in the order in which it's drawn.
 fn lines_of(svg: Str) -> List<Text> {
@@ -45,4 +50,64 @@ test "a finished game closes with its ending, in a narrow panel or a wide one" {
   expect captions_of(game_of(place, start + [last])).last() == ending
   expect captions_of(game_of(lane(), [:wait])).last()
     == "Old Agnes has the word, but no way to the pot."
+}
+
+// Returns the model's game at the opening, and after each turn.
+fn turns_of(place: Village, moves: [Move]) -> List<Model> {
+  var plain = Model.new(place), turns: List<Model> = [plain]
+  for move in moves {
+    expect plain.make(move)
+    if move is not :eat(_) { turns.push(plain) }
+  }
+
+  turns
+}
+
+// The strip above a picture has the panel's number, its caption and the free spoons.
+fn expect_heading(sheet: Page, game: Game, number: Size, plain: Model) {
+  area = sheet.insets[number].area
+  strip = Area { low: area.low - xy(0, caption_height), size: xy(area.size.x, caption_height) }
+  expect sheet.picture.labels.filter(label => strip.has(label.at)).map(label => label.text)
+    == [story.caption(game, number), "{number}"]
+
+  // A spoon is a handle and a bowl.
+  expect sheet.picture.shapes.count(shape => shape.fill == :grey and strip.has(shape.middle()))
+    == 2 * (2 - readback.corners.count(corner => plain.is_full(corner)))
+}
+
+fn expect_reading_order(sheet: Page) {
+  for number, inset in sheet.insets {
+    paper = Area { low: xy(0, 0), size: sheet.size }
+    expect paper.has(inset.area.low) and paper.has(inset.area.low + inset.area.size)
+    if number == 0 { continue }
+    before = sheet.insets[number - 1].area
+    offset = inset.area.low - before.low
+    expect offset.y > before.size.y + caption_height or (offset.y == 0 and offset.x > before.size.x)
+  }
+}
+
+fn shows_whole_village(inset: Inset) -> Bool {
+  readback.corners.all(corner => {
+    inset.view.has(scene.spot(corner) - xy(60, 60))
+      and inset.view.has(scene.spot(corner) + xy(60, 60))
+  })
+}
+
+test "each panel of a seeded village reads back as the game, whether won, lost or left" {
+  seed = each(0..10)
+  place = builder.build(seed)
+  plan = samples.winning_moves(place)
+  moves = each(plan, samples.losing_moves(place, seed), copy plan[..plan.size - 3])
+  game = game_of(place, moves)
+  sheet = svg.parse(draw(game, seed))
+  turns = turns_of(place, moves)
+  last = turns[turns.size - 1]
+  expect sheet.insets.size == turns.size + Int(last.is_over())
+  expect last.is_won() or shows_whole_village(sheet.insets[turns.size - 1])
+  expect_reading_order(sheet)
+  for number, plain in turns {
+    holder = if plain.is_won() { turns[number - 1].word } else { plain.word }
+    readback.expect_scene(sheet.insets[number].picture, plain, holder)
+    expect_heading(sheet, game, number, plain)
+  }
 }

@@ -16,7 +16,7 @@ const figure_scale = 0.28
 const closest_zoom = 1.9
 
 // Each house stands a little off the grid, so that the streets aren't ruler-straight.
-fn spot(corner: Corner) -> Point {
+pub fn spot(corner: Corner) -> Point {
   on_grid = xy(95 + block * F64(column_of(corner)), 145 + block * F64(row_of(corner)))
   on_grid + pen.polar(7, 2.4 * F64(corner))
 }

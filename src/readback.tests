@@ -1,0 +1,103 @@
+// Looks at a panel as a player does, and expects to see the model's game in it.
+import ./model { Model }
+import ./pen { Ink, Point, xy }
+import ./scene { spot }
+import ./svg { Label, Picture, Shape }
+import ./village { Corner, corner_count }
+
+pub const corners = List.filled_by(corner_count, corner => Corner(corner))
+
+pub fn corner_near(point: Point) -> Corner {
+  corners.min_by(corner => (spot(corner) - point).length()) else panic("there are corners")
+}
+
+fn farthest(shape: Shape, from: Point) -> Point {
+  shape.points.max_by(point => (point - from).length()) else panic("a shape has points")
+}
+
+// Returns the corners at the two ends of each band of bare paper.
+fn streets(picture: Picture) -> List<(Int, Int)> {
+  picture.shapes.filter(shape => shape.fill == :paper).map(band => {
+    start = farthest(band, band.middle())
+    end = farthest(band, start)
+    (from, to) = (corner_near(start), corner_near(end))
+    expect (start - spot(from)).length() < 30 and (end - spot(to)).length() < 30
+    (Int(min(from, to)), Int(max(from, to)))
+  })
+}
+
+fn roofs(picture: Picture) -> List<Label> { picture.labels.filter(label => label.text.size == 2) }
+
+// A badge counts the turns until a villager has swallowed.
+pub fn badges(picture: Picture) -> List<Label> {
+  picture.labels.filter(label => label.text.size == 1)
+}
+
+fn bubble(picture: Picture) -> Label {
+  bubbles = picture.labels.filter(label => label.text is "Stop!" | "Mmph!" | "Blub!" | "Stop?")
+  expect bubbles.size == 1
+  bubbles[0]
+}
+
+// Returns whom the bubble points at. Its tail is the last shape that's drawn before its word.
+fn speaker(picture: Picture) -> Corner {
+  word = bubble(picture)
+  corner_near(farthest(picture.shapes[word.layer - 1], word.at))
+}
+
+fn texts_at(labels: [Label], corner: Corner) -> Text {
+  labels.filter(label => corner_near(label.at) == corner).map(label => label.text).join(" ")
+}
+
+// `holder` is whoever has the word, or has just said it to the pot.
+pub fn expect_scene(picture: Picture, game: Model, holder: Int) {
+  expect streets(picture).sorted() == game.streets().sorted()
+  for corner in corners {
+    expect_corner(picture, game, corner)
+    if not game.flooded.has(corner) { expect_doorstep(picture, game, corner) }
+  }
+
+  expect speaker(picture) == holder
+  expect (bubble(picture).text == "Stop!")
+    == (game.is_won() or not (game.is_over() or game.is_full(holder)))
+}
+
+fn expect_corner(picture: Picture, game: Model, corner: Corner) {
+  is_pot = corner == game.village.pot
+  is_buried = game.flooded.has(corner)
+  expect texts_at(roofs(picture), corner) == if is_pot { "" } else { game.roof(corner) }
+  expect texts_at(badges(picture), corner)
+    == if game.is_full(corner) { "{game.turns_to_chew(corner)}" } else { "" }
+
+  layers = layers_at(picture, spot(corner))
+  expect layers.has(:iron) == is_pot
+  expect layers.has(:porridge) == is_buried
+  expect layers.has(:white) == not is_buried
+  expect (layers.last() is some(:peach | :tan | :cocoa)) == not is_buried
+}
+
+// Porridge runs up to a standing house only along its streets from buried corners.
+fn expect_doorstep(picture: Picture, game: Model, corner: Corner) {
+  for other in corners {
+    if other == corner or (spot(other) - spot(corner)).length() > 250 { continue }
+
+    // A flooded diagonal is so wide that its bank touches the houses on either side.
+    (beside, across) = (corner / 6 * 6 + other % 6, other / 6 * 6 + corner % 6)
+    if game.flooded.has(beside)
+        and game.flooded.has(across)
+        and game.village.has_street(beside, across) {
+      continue
+    }
+
+    doorstep = spot(corner) + (spot(other) - spot(corner)).normalize_or_zero().scale(44)
+    expect layers_at(picture, doorstep).has(:porridge)
+      == (game.flooded.has(other) and game.village.neighbours[corner].has(other))
+  }
+}
+
+// Returns the colours at a point from the bottom up, leaving out details such as eyes and dribbles.
+fn layers_at(picture: Picture, point: Point) -> List<Ink> {
+  picture.shapes.filter_map(shape => {
+    if shape.covers(point) and shape.high.x - shape.low.x > 35 { shape.fill } else { none }
+  })
+}
