@@ -26,7 +26,7 @@ test "a line is centred on its point, and can be read until something is drawn o
   var pen = Pen.new(1, shake: 0)
   write(edit pen, "LL", xy(100, 50), Style { height: 40 })
   pen.oval(blot, xy(5, 5), :red, 0)
-  picture = svg.parse("<svg viewBox='0 0 200 99'>{pen.finish().text()}</svg>").picture
+  picture = svg.picture_of(pen.finish().text())
   [label] = picture.labels else panic("there's one line")
   expect label.at == xy(100, 50) and (label.size - xy(57, 40)).length() < 1
   expect picture.shows(label) == is_readable

@@ -28,7 +28,7 @@ test "a placed drawing is moved, turned clockwise and scaled, and covers what's 
   bar.polygon(box(xy(0, -1), xy(10, 1)), :red, 1)
   pen.oval(xy(50, 50), xy(30, 30), :blue, 1)
   pen.place(bar.finish(), xy(50, 50), scale: 2, tilt: 90)
-  picture = svg.parse("<svg viewBox='0 0 99 99'>{pen.finish().text()}</svg>").picture
+  picture = svg.picture_of(pen.finish().text())
   expect [xy(50, 69), xy(50, 71), xy(60, 50), xy(78, 78)].map(point => picture.fill_at(point))
     == [:red, :blue, :blue, :clear]
 }

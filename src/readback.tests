@@ -39,10 +39,17 @@ fn bubble(picture: Picture) -> Label {
   bubbles[0]
 }
 
-// Returns whom the bubble points at. Its tail is the last shape that's drawn before its word.
-fn speaker(picture: Picture) -> Corner {
+// The bubble points at its speaker. It may cross a street, but mustn't hide more than a sixth of
+// it.
+pub fn expect_bubble(picture: Picture, speaker: Int, paved: [(Int, Int)]) {
   word = bubble(picture)
-  corner_near(farthest(picture.shapes[word.layer - 1], word.at))
+  [balloon, tail] = picture.shapes[..word.layer].last_items(2) else panic("a bubble is two shapes")
+  expect balloon.covers(word.at) and picture.shows(word)
+  expect corner_near(farthest(tail, word.at)) == speaker
+  for (from, to) in paved {
+    points = List.filled_by(60, i => spot(from).mix(spot(to), F64(i) / 60))
+    expect points.count(point => balloon.covers(point) or tail.covers(point)) <= 10
+  }
 }
 
 fn texts_at(labels: [Label], corner: Corner) -> Text {
@@ -57,7 +64,7 @@ pub fn expect_scene(picture: Picture, game: Model, holder: Int) {
     if not game.flooded.has(corner) { expect_doorstep(picture, game, corner) }
   }
 
-  expect speaker(picture) == holder
+  expect_bubble(picture, holder, game.streets())
   expect (bubble(picture).text == "Stop!")
     == (game.is_won() or not (game.is_over() or game.is_full(holder)))
 }

@@ -6,7 +6,7 @@ import ./lettering { Style }
 import ./pen { Pen, Point, ring, xy }
 import ./rules { Position }
 import ./village {
-  Corner, Village, column_of, columns, corner_at, corner_count, initial, row_of, rows,
+  Corner, Street, Village, column_of, columns, corner_at, corner_count, initial, row_of, rows,
 }
 
 pub const size = xy(940, 690)
@@ -29,6 +29,7 @@ pub fn draw(game: Game, number: Size, circled: [Corner]) -> Html {
 
   // The pot can't hold the word, so the winning bubble stays with whoever said it.
   speaker = if position.outcome is :won { before.word } else { position.word }
+  bubble = bubble_for(village, speaker)
   var pen = Pen.new(number, shake: 3)
   pen.scribble(size, :grass)
   draw_streets(edit pen, village)
@@ -54,7 +55,7 @@ pub fn draw(game: Game, number: Size, circled: [Corner]) -> Html {
     }
   }
 
-  draw_bubble(edit pen, number, village, position, speaker)
+  draw_bubble(edit pen, number, bubble, utterance(position))
   pen.finish()
 }
 
@@ -214,16 +215,41 @@ pub fn utterance(position: Position) -> Str {
   }
 }
 
-// The bubble trails behind the word, unless it would hide a street or leave the panel.
-fn draw_bubble(edit pen: Pen, seed: Int, village: Village, position: Position, speaker: Corner) {
-  (column, row) = (column_of(speaker), row_of(speaker))
-  is_left_taken = column == 0
-    or (row > 0
-      and column + 1 < columns
-      and village.has_street(speaker, corner_at(column - 1, row - 1)))
-  side: F64 = if is_left_taken { 1 } else { -1 }
-  bubble = figures.bubble(seed, utterance(position), mouth: xy(-side * 140, 245))
-  pen.place(bubble, spot(speaker) + xy(side * 78, -90), 0.31, side * 5)
+// `mouth` is where the tail ends, measured from the centre before the bubble is scaled.
+data Bubble { centre: Point, mouth: Point, scale: F64, tilt: F64 = 0 }
+
+// The bubble trails behind the word, unless it would hide a street or leave the panel. If it has no
+// block to itself, it shrinks to fit above the street.
+fn bubble_for(village: Village, speaker: Corner) -> Bubble {
+  sides = [-1, 1].filter(side => 0 <= column_of(speaker) + side < columns)
+  side = sides.first_where(side => diagonal_above(village, speaker, side) is none) else sides[0]
+  lean = F64(side)
+  street = diagonal_above(village, speaker, side) else return Bubble {
+    centre: spot(speaker) + xy(lean * 75, -88),
+    mouth: xy(-lean * 140, 245),
+    scale: 0.29,
+    tilt: lean * 5,
+  }
+
+  (foot, top) = (spot(street.from), spot(street.to))
+  centre = foot.mix(top, 0.58) + xy(if foot.x < top.x { -27 } else { 27 }, -27)
+  scale = 0.22
+  Bubble { centre, mouth: (spot(speaker) + xy(lean * 30, -48) - centre).scale(1 / scale), scale }
+}
+
+// Returns the street that climbs across the block above a corner, to its left (-1) or right (1).
+fn diagonal_above(village: Village, corner: Corner, side: Int) -> Street? {
+  (column, row) = (column_of(corner), row_of(corner))
+  if row == 0 { return none }
+  diagonals = [
+    Street { from: corner, to: corner_at(column + side, row - 1) },
+    Street { from: corner_at(column + side, row), to: corner_at(column, row - 1) },
+  ]
+  diagonals.first_where(street => village.has_street(street.from, street.to))
+}
+
+fn draw_bubble(edit pen: Pen, seed: Int, bubble: Bubble, words: Str) {
+  pen.place(figures.bubble(seed, words, bubble.mouth), bubble.centre, bubble.scale, bubble.tilt)
 }
 
 // The part of the scene that a panel shows.

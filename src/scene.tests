@@ -1,6 +1,9 @@
 import ./builder
+import ./model { Model }
+import ./readback
 import ./samples { eat, game_of, lane, tell }
 import ./solver
+import ./svg
 
 fn last_scene(game: Game) -> Text { draw(game, game.panels.size - 1, []).into_text() }
 
@@ -45,4 +48,37 @@ test "a close view stays in the scene, and shows the word, the pot and every eat
 test "houses stand in rows of six in reading order, as on the text map" {
   corner = each(0..24)
   expect (spot(corner) - spot(0) - xy(F64(corner % 6), F64(corner / 6)).scale(150)).length() < 15
+}
+
+type Slope = missing | rising | falling
+
+// Has every straight street, and in each column of blocks one of two kinds of diagonal by turns.
+fn lattice(slopes: [Slope; 2]) -> Village {
+  var streets = List<Street>()
+  for from in 0..24 {
+    if from % 6 < 5 { streets.push(Street { from, to: from + 1 }) }
+    if from < 18 { streets.push(Street { from, to: from + 6 }) }
+    if from % 6 == 5 or from >= 18 { continue }
+    match slopes[from % 2] {
+      :missing => {}
+      :rising => streets.push(Street { from: from + 1, to: from + 6 })
+      :falling => streets.push(Street { from, to: from + 7 })
+    }
+  }
+
+  Village { ..lane(), neighbours: village.neighbours_along(streets) }
+}
+
+test "the bubble stays in the scene and hides no street, whoever speaks and whatever runs past" {
+  place = lattice([each(Slope.all), each(Slope.all)])
+  for speaker in 0..24 {
+    for words in ["Stop!", "Mmph!", "Blub!", "Stop?"] {
+      var pen = Pen.new(speaker, shake: 3)
+      draw_bubble(edit pen, speaker, bubble_for(place, speaker), words)
+      picture = svg.picture_of(pen.finish().text())
+      readback.expect_bubble(picture, speaker, Model.new(place).streets())
+      frame = svg.Area { low: xy(0, 0), size }
+      expect picture.shapes.all(shape => frame.has(shape.low) and frame.has(shape.high))
+    }
+  }
 }

@@ -103,6 +103,11 @@ pub fn parse(source: Str) -> Page {
   page
 }
 
+// Reads a drawing that isn't a whole page.
+pub fn picture_of(drawing: Str) -> Picture {
+  parse("<svg viewBox='0 0 1 1'>{drawing}</svg>").picture
+}
+
 fn Picture.add(edit self, tag: Str, here: Transform) {
   if attribute(tag, "aria-label") is some(text) {
     size = xy(0, 20 * here.axis.length())
