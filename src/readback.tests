@@ -47,8 +47,7 @@ pub fn expect_bubble(picture: Picture, speaker: Int, paved: [(Int, Int)]) {
   expect balloon.covers(word.at) and picture.shows(word)
   expect corner_near(farthest(tail, word.at)) == speaker
   for (from, to) in paved {
-    points = List.filled_by(60, i => spot(from).mix(spot(to), F64(i) / 60))
-    expect points.count(point => balloon.covers(point) or tail.covers(point)) <= 10
+    expect points_along(from, to).count(point => balloon.covers(point) or tail.covers(point)) <= 10
   }
 }
 
@@ -64,9 +63,24 @@ pub fn expect_scene(picture: Picture, game: Model, holder: Int) {
     if not game.flooded.has(corner) { expect_doorstep(picture, game, corner) }
   }
 
+  expect_nothing_hidden(picture, game)
   expect_bubble(picture, holder, game.streets())
   expect (bubble(picture).text == "Stop!")
     == (game.is_won() or not (game.is_over() or game.is_full(holder)))
+}
+
+fn expect_nothing_hidden(picture: Picture, game: Model) {
+  for label in roofs(picture) + badges(picture) { expect picture.shows(label) }
+
+  // Only porridge and bulging cheeks may cover a street. The word's red arrow counts as one.
+  for (from, to) in game.streets() {
+    if [from, to].any(end => game.flooded.has(end) or game.is_full(end)) { continue }
+    expect points_along(from, to).count(point => picture.fill_at(point) is :paper | :red) >= 10
+  }
+}
+
+fn points_along(from: Corner, to: Corner) -> List<Point> {
+  List.filled_by(60, i => spot(from).mix(spot(to), F64(i) / 60))
 }
 
 fn expect_corner(picture: Picture, game: Model, corner: Corner) {

@@ -41,6 +41,8 @@ pub fn draw(game: Game, number: Size, circled: [Corner]) -> Html {
     if corner == village.pot { continue }
     has_spoken = corner == before.word and corner != position.word
     draw_home(edit pen, number * corner_count + corner, village, position, corner, has_spoken)
+    house = position.houses[corner]
+    if house.is_chewing() { draw_badge(edit pen, corner, house.mouthful, bubble) }
   }
 
   for corner in circled {
@@ -186,12 +188,14 @@ fn draw_home(
 
   pen.place(figures.spoon(seed, is_full: true), at + xy(40, 26), 0.34, 18)
   pen.place(head, at + xy(0, 10), 0.36, pen.stray(7))
-  pen.oval(at + xy(-44, 50), xy(17, 17), :red, 4)
-  lettering.write(edit pen, "{house.mouthful}", at + xy(-44, 50), Style {
-    height: 17,
-    ink: :white,
-    weight: 5,
-  })
+}
+
+// Shows how many turns of chewing are left, under the cheek that's clear of the bubble.
+fn draw_badge(edit pen: Pen, corner: Corner, turns: u8, bubble: Bubble) {
+  left = spot(corner) + xy(-44, 50)
+  at = if (left - bubble.centre).length() < 80 { spot(corner) + xy(44, 50) } else { left }
+  pen.oval(at, xy(17, 17), :red, 4)
+  lettering.write(edit pen, "{turns}", at, Style { height: 17, ink: :white, weight: 5 })
 }
 
 fn mood(village: Village, position: Position, corner: Corner, has_spoken: Bool) -> Mood {
