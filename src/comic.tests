@@ -1,8 +1,10 @@
 import ./builder
+import ./driver
 import ./model { Model }
-import ./readback
+import ./readback { Mark }
 import ./rules { Move }
 import ./samples { eat, game_of, lane, tell }
+import ./solver
 import ./svg { Area, Inset, Page }
 import ./village { Village }
 
@@ -104,10 +106,78 @@ test "each panel of a seeded village reads back as the game, whether won, lost o
   last = turns[turns.size - 1]
   expect sheet.insets.size == turns.size + Int(last.is_over())
   expect last.is_won() or shows_whole_village(sheet.insets[turns.size - 1])
+  expect readback.marks(sheet).is_empty() == (last.is_won() or not last.is_over())
   expect_reading_order(sheet)
   for number, plain in turns {
     holder = if plain.is_won() { turns[number - 1].word } else { plain.word }
     readback.expect_scene(sheet.insets[number].picture, plain, holder)
     expect_heading(sheet, game, number, plain)
+  }
+}
+
+// Types lines into the driver, and returns the game with the last reply.
+fn typed(place: Village, lines: [Text]) -> (Game, Text) {
+  var game = Game.new(place), reply = ""
+  for line in lines {
+    expect not game.is_over()
+    if driver.respond(edit game, line) is :say(text) { reply = text }
+  }
+
+  (game, reply)
+}
+
+fn marks_in_village_3(lines: Str) -> List<Mark> {
+  (game, _) = typed(builder.build(3), lines.split(';').map(line => Text(line)))
+  readback.marks(svg.parse(draw(game, 3)))
+}
+
+test "a mistake on the first turn marks the opening, however long the loss takes" {
+  expect marks_in_village_3(each("wait", "eat L, wait; tell B; eat L, tell C"))
+    == [Mark { panel: 0, banner: "Last chance! Next: eat L, eat Q, tell B", circled: "BLQ" }]
+}
+
+test "the mark comes before an earlier mistake, and circles only the next turn's villagers" {
+  expect marks_in_village_3("eat L Q, tell B; tell C; eat L, tell D; wait; wait")
+    == [Mark { panel: 3, banner: "Last chance! Next: eat K, tell J", circled: "JK" }]
+}
+
+test "a mistake that was undone isn't marked, and nor is a good turn that was" {
+  lines = each(
+    "eat L, wait; undo; eat L Q, tell B; tell C; eat L, tell D; wait; wait",
+    "eat L Q, tell B; tell C; eat L, tell D; eat K, tell J; eat L; undo; undo; tell pot; wait; wait",
+  )
+  expect marks_in_village_3(lines)
+    == [Mark { panel: 3, banner: "Last chance! Next: eat K, tell J", circled: "JK" }]
+}
+
+test "the pot is circled when it only had to be told" {
+  expect marks_in_village_3(
+    "eat L Q, tell B; tell C; eat L, tell D; eat K, tell J; eat L, tell K; tell L; wait"
+  ) == [Mark { panel: 6, banner: "Last chance! Next: tell pot", circled: "R" }]
+}
+
+fn can_be_won_after(place: Village, lines: [Text]) -> Bool {
+  solver.solve(place, typed(place, lines).0.position()) is not none
+}
+
+test "after any loss, typing the banner in place of the next turn saves the game" {
+  seed = each(0..40)
+  place = builder.build(seed)
+  lines = notation.format_turns(place, samples.losing_moves(place, seed))
+  (game, reply) = typed(place, lines)
+  sheet = svg.parse(draw(game, seed))
+  [mark] = readback.marks(sheet) else panic("one panel should be marked")
+  advice = mark.banner.trim_prefix("Last chance! Next: ")
+  expect mark.is_framed and shows_whole_village(sheet.insets[mark.panel])
+  expect reply.ends_with("in panel {mark.panel}. Turn {mark.panel + 1} could have been: {advice}")
+
+  mended = lines[..mark.panel] + [advice]
+  expect typed(place, mended).0.turn() == mark.panel + 2
+  expect can_be_won_after(place, mended) and not can_be_won_after(place, lines[..=mark.panel])
+
+  moves = notation.parse(place, advice)
+  for corner in readback.corners {
+    expect mark.circled.contains(village.initial(corner))
+      == (moves.has(:eat(corner)) or moves.has(:tell(corner)))
   }
 }

@@ -2,7 +2,7 @@
 import ./model { Model }
 import ./pen { Ink, Point, xy }
 import ./scene { spot }
-import ./svg { Label, Picture, Shape }
+import ./svg { Area, Label, Page, Picture, Shape }
 import ./village { Corner, corner_count }
 
 pub const corners = List.filled_by(corner_count, corner => Corner(corner))
@@ -121,4 +121,35 @@ fn layers_at(picture: Picture, point: Point) -> List<Ink> {
   picture.shapes.filter_map(shape => {
     if shape.covers(point) and shape.high.x - shape.low.x > 35 { shape.fill } else { none }
   })
+}
+
+// `circled` has the corners' letters, in order. The pot goes by the letter of its corner.
+pub data Mark { panel: Int, banner: Text, circled: Text, is_framed: Bool = true }
+
+// Lists each panel that has any part of the red mark: a frame, a banner at its foot, or a circle.
+pub fn marks(page: Page) -> List<Mark> {
+  var found = List<Mark>()
+  for panel, inset in page.insets {
+    Area { low, size } = inset.area
+    foot = Area { low: low + xy(0, size.y - 30), size: xy(size.x, 60) }
+    banners = page.picture.labels.filter(label => foot.has(label.at))
+    circles = red_outlines(inset.picture).filter(circle => circle.size.y > 100)
+    circled = corners.filter(corner => circles.any(circle => circle.has(spot(corner))))
+    mark = Mark {
+      panel,
+      banner: banners.map(label => label.text).join(" "),
+      circled: circled.map(corner => Text(village.initial(corner))).join(""),
+      is_framed: red_outlines(page.picture).any(frame => frame.has(low) and frame.has(low + size)),
+    }
+
+    if mark.is_framed or mark.banner != "" or mark.circled != "" { found.push(mark) }
+  }
+
+  found
+}
+
+fn red_outlines(picture: Picture) -> List<Area> {
+  picture.shapes
+    .filter(shape => shape.stroke == :red)
+    .map(shape => Area { low: shape.low, size: shape.high - shape.low })
 }

@@ -24,6 +24,11 @@ for seed in $(seq 1 20) -9223372036854775808 9223372036854775807; do
   expect_text out "Rescue was last possible in panel $(($(wc -l < plan) - 1))."
   expect_text comic.svg 'Last chance! Next: tell pot'
   expect_svg comic.svg
+
+  # Refused lines, and turns that are undone and played again, leave no trace in that comic.
+  { sed '$d' plan | awk '{ print; print "eat pot"; print "undo"; print }'; printf 'wait\nwait\n'; } |
+    "$PROGRAM" play "$seed" --out dithered.svg > out 2> err
+  cmp dithered.svg comic.svg
 done
 
 # A game has no last turn, since whoever has the word can go on eating beside the pot.
