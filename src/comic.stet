@@ -165,13 +165,13 @@ fn rescue_panel(game: Game, rescue: Rescue) -> Html {
   pen.add(turn_panel(game, rescue.panel, scene.whole, circled))
 
   bottom = panel_size.y
-  pen.polygon(box(xy(30, bottom - 40), xy(panel_size.x - 30, bottom + 28)), :red, 7)
+  pen.polygon(box(xy(30, bottom - 22), xy(panel_size.x - 30, bottom + 34)), :red, 7)
   lettering.write_within(
     edit pen,
     "Last chance! Next: {turn}",
-    xy(panel_size.x / 2, bottom - 6),
+    xy(panel_size.x / 2, bottom + 6),
     panel_size.x - 110,
-    Style { height: 32, ink: :white, weight: 4.6 },
+    Style { height: 29, ink: :white, weight: 4.6 },
   )
   pen.finish()
 }

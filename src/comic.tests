@@ -169,6 +169,7 @@ test "after any loss, typing the banner in place of the next turn saves the game
   [mark] = readback.marks(sheet) else panic("one panel should be marked")
   advice = mark.banner.trim_prefix("Last chance! Next: ")
   expect mark.is_framed and shows_whole_village(sheet.insets[mark.panel])
+  readback.expect_clear_of_banner(sheet, sheet.insets[mark.panel])
   expect reply.ends_with("in panel {mark.panel}. Turn {mark.panel + 1} could have been: {advice}")
 
   mended = lines[..mark.panel] + [advice]
@@ -180,4 +181,13 @@ test "after any loss, typing the banner in place of the next turn saves the game
     expect mark.circled.contains(village.initial(corner))
       == (moves.has(:eat(corner)) or moves.has(:tell(corner)))
   }
+}
+
+test "the banner doesn't cover the badge of an eater in the bottom row" {
+  eater = "STUVWX"[each(0..6)]
+  place = samples.village_of("ABCDE{Char(eater)}", pot: 'D')
+  sheet = svg.parse(draw(game_of(place, [eat('C'), tell('B'), eat(eater), tell('C'), :wait]), 5))
+  expect readback.marks(sheet).map(mark => mark.panel) == [2]
+  expect sheet.insets[2].picture.labels.any(label => label.text == "1")
+  readback.expect_clear_of_banner(sheet, sheet.insets[2])
 }

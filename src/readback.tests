@@ -2,7 +2,7 @@
 import ./model { Model }
 import ./pen { Ink, Point, xy }
 import ./scene { spot }
-import ./svg { Area, Label, Page, Picture, Shape }
+import ./svg { Area, Inset, Label, Page, Picture, Shape }
 import ./village { Corner, corner_count }
 
 pub const corners = List.filled_by(corner_count, corner => Corner(corner))
@@ -29,9 +29,7 @@ fn streets(picture: Picture) -> List<(Int, Int)> {
 fn roofs(picture: Picture) -> List<Label> { picture.labels.filter(label => label.text.size == 2) }
 
 // A badge counts the turns until a villager has swallowed.
-pub fn badges(picture: Picture) -> List<Label> {
-  picture.labels.filter(label => label.text.size == 1)
-}
+fn badges(picture: Picture) -> List<Label> { picture.labels.filter(label => label.text.size == 1) }
 
 fn bubble(picture: Picture) -> Label {
   bubbles = picture.labels.filter(label => label.text is "Stop!" | "Mmph!" | "Blub!" | "Stop?")
@@ -121,6 +119,13 @@ fn layers_at(picture: Picture, point: Point) -> List<Ink> {
   picture.shapes.filter_map(shape => {
     if shape.covers(point) and shape.high.x - shape.low.x > 35 { shape.fill } else { none }
   })
+}
+
+// The banner lies on the page, on top of a scene, and mustn't cover a roof or a badge.
+pub fn expect_clear_of_banner(page: Page, inset: Inset) {
+  for label in roofs(inset.picture) + badges(inset.picture) {
+    expect page.picture.fill_at(inset.on_page(label.at + xy(0, label.size.y / 2))) == :clear
+  }
 }
 
 // `circled` has the corners' letters, in order. The pot goes by the letter of its corner.

@@ -53,6 +53,10 @@ pub fn Area.has(self, point: Point) -> Bool {
   0 <= point.x - @low.x <= @size.x and 0 <= point.y - @low.y <= @size.y
 }
 
+pub fn Inset.on_page(self, point: Point) -> Point {
+  @area.low + (point - @view.low).times(@area.size.over(@view.size))
+}
+
 // `axis` is where a step along x goes, which gives both the scale and the tilt.
 data Transform { origin: Point = xy(0, 0), axis: Point = xy(1, 0) }
 
