@@ -51,6 +51,7 @@ fn explore(
   claim every move in moves { is_covered(village, reached, position, move) }
 
   for at, move in moves {
+    // The plans stay true, nothing reached is lost, and each move so far has been followed.
     invariant has_true_plans(village, start, reached)
     invariant is_extension(old reached, reached)
     invariant every tried in moves[..at] { is_covered(village, reached, position, tried) }

@@ -26,8 +26,6 @@ pub fn neighbours_along(streets: [Street]) -> [List<Corner>; corner_count] {
 
   var neighbours = [List<Corner>(); corner_count]
   for street in streets {
-    invariant run_both_ways(neighbours)
-
     neighbours[street.from].push(street.to)
     neighbours[street.to].push(street.from)
   }
@@ -64,7 +62,6 @@ pub fn distances_to(pot: Corner, neighbours: [List<Corner>; corner_count]) -> Di
   for distance in 0..corner_count {
     invariant every known in distances { 0 <= known < distance or known == no_route }
     invariant every corner in frontier { distances[corner] == no_route }
-    invariant if distance == 0 { frontier.has(pot) } else { distances[pot] == 0 }
     invariant every from: Corner, to: Corner {
       if neighbours[from].has(to) and distances[to] > distances[from] + 1 {
         frontier.has(to) and distances[from] == distance - 1
@@ -127,16 +124,6 @@ pub proof fn no_route_is_shorter(village: Village, distances: Distances) {
   require run_both_ways(village.neighbours)
   require distances[village.pot] == 0 and has_no_shortcut(village.neighbours, distances)
   claim village.is_far(distances[village.old_woman])
-
-  prove every route: Route {
-    if route.joins(village, village.old_woman, village.pot) {
-      route.corners.size - 1 >= distances[village.old_woman]
-    }
-  } by {
-    prove every i in 0..route.corners.size {
-      distances[village.old_woman] <= distances[route.corners[i]] + i
-    }
-  }
 }
 
 pub fn corner_at(column: Int, row: Int) -> Corner {

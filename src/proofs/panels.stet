@@ -16,13 +16,8 @@ proof fn only_the_last_panel_is_over(game: Game) {
   claim every n in 1..game.panels.size { game.panels[n - 1].position.outcome is :playing }
 
   last = game.panels[game.panels.size - 1].position
-  prove last == game.position()
   prove every moves: List<Move> { not wins(game.village, last, moves) } by {
     nothing_follows_the_end(game.village, last, moves)
-  }
-
-  prove every n in 1..game.panels.size { game.panels[n - 1].position.outcome is :playing } by {
-    nothing_follows_the_end(game.village, game.panels[n - 1].position, game.panels[n].moves)
   }
 }
 

@@ -49,6 +49,7 @@ proof fn no_route_leaves(
 
   claim not can_reach_pot(village, houses, from)
 
+  // An open route starts among the reached corners, and no street takes it out of them.
   prove every route: Route, last: Corner {
     if route.joins(village, from, last) and is_open(houses, route) { is_reached[last] }
   } by {
