@@ -138,7 +138,10 @@ pub fn marks(page: Page) -> List<Mark> {
     Area { low, size } = inset.area
     foot = Area { low: low + xy(0, size.y - 30), size: xy(size.x, 60) }
     banners = page.picture.labels.filter(label => foot.has(label.at))
-    circles = red_outlines(inset.picture).filter(circle => circle.size.y > 100)
+
+    // The only other red line in a scene is Veit's tuft of hair, which is much wider than it's
+    // tall.
+    circles = red_outlines(inset.picture).filter(line => line.size.y > 0.8 * line.size.x)
     circled = corners.filter(corner => circles.any(circle => circle.has(spot(corner))))
     mark = Mark {
       panel,
