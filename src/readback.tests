@@ -108,7 +108,9 @@ fn expect_doorstep(picture: Picture, game: Model, corner: Corner) {
       continue
     }
 
-    doorstep = spot(corner) + (spot(other) - spot(corner)).normalize_or_zero().scale(44)
+    // This is where the way to the other corner leaves the house's square wall.
+    way = spot(other) - spot(corner)
+    doorstep = spot(corner) + way.scale(32 / way.max_abs_component())
     expect layers_at(picture, doorstep).has(:porridge)
       == (game.flooded.has(other) and game.village.neighbours[corner].has(other))
   }
