@@ -26,6 +26,11 @@
 - Panel 0 is the opening, and panel n shows the village after turn n. A finished game has one more,
   a close-up. Panels close in on the word as it nears the pot, but the last chance, and the last
   turn of a game that isn't won, show the whole village.
+- The last chance has a red frame, a banner with the next turn of a win, and a circle around each
+  corner that the banner names.
+- The bubble hides no street, roof label or chewing badge. It changes sides or shrinks to clear a
+  diagonal street, and a badge moves to the other cheek to clear the bubble.
+- The text map leaves out a street once both of its ends are buried.
 - Orders to eat may come on lines of their own. A line that's refused changes nothing and costs no
   turn, and the driver reads on, even from a pipe.
 - The driver stops when the game is won or lost, so a loss can't be undone. After `quit`, or at the

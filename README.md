@@ -31,24 +31,48 @@ and the turn that you should have played.
 You can also type `hint`, `solve`, `undo`, `map`, `help` and `quit`.
 
 ## What's proved
+**The rules.** `step` in src/rules.stet is the only way for the driver or the solver to make a move.
+- A game opens with only the pot's corner buried, every mouth empty and the word at the old woman's.
 - A villager can pass the word to an unburied neighbour, or to the pot next door, exactly when their
   own mouth is empty and their house is unburied. The word moves in no other way.
-- An order to eat fills that one mouth for its chewing time. Each turn but the winning one, the
-  porridge spreads exactly one street, except to those who are chewing.
+- A villager may eat exactly when their house is unburied, their mouth is empty, there's porridge
+  next door and a spoon is free. That fills their mouth for their chewing time, and nobody else's.
+  No more than two ever chew at once, and nobody is buried while they chew.
+- Each turn but the winning one, the porridge spreads exactly one street, except to those who are
+  chewing.
+- A game is won exactly when the pot is told. It's lost exactly when the word is buried, or no
+  unburied route leads from it to the pot, and playing on could then never win. You can always wait
+  until the game is over, and can do nothing after that.
 - No village can be won without eating.
-- The solver's moves win, and when it finds no rescue, no list of moves wins.
-- The panel that the solver picks after a loss can be won from, and no later one can.
 
-These are all about one function, `step` in src/rules.stet, which is the only way for the driver or
-the solver to make a move.
+**The solver and the panels.** These proofs begin with moves that have been read, and stop before
+anything is printed or drawn.
+- The solver's moves win, and when it finds no rescue, no list of moves wins.
+- After any mix of moves, refusals and undo, panel 0 is the opening, and each later panel is what
+  one turn's moves make of the panel before.
+- A line's moves are all recorded if the rules allow them, and otherwise nothing changes. Undo takes
+  back this turn's orders, or else the last turn, and nothing more.
+- After a loss in a village that could be won, the solver picks an earlier panel. That panel can be
+  won from, and no later one can.
 
 ## What's checked on every run
-- Every seeded village can be won, because villages are drawn until the solver wins one. That a
-  seed's search ends is only tested, and it takes a fraction of a second.
+Villages are drawn from the seed until one passes the builder's checks. That this search ends is
+only tested, and it takes a fraction of a second.
+- The village can be won, and the old woman is at least seven streets from the pot. It's proved that
+  a village which passes has both, that she's in its first column and that its streets run both ways.
+- The pot has more neighbours than there are spoons, no rush wins, and at least two messengers eat
+  in the solver's answer. That these checks are right is only tested, on over a hundred seeds.
 
 ## What's only tested
-- Who may eat, and when a game is lost. All of the rules are compared with a separate, plain model.
+Many tests compare the game with a separate, plain model, move by move, in small random villages
+and in seeded ones.
 - That the solver's list of moves is a shortest one.
-- Reading moves, keeping the panels, undo, the text map and all of the drawing, including that the
-  mark lands on the panel that the solver picked.
+- Reading what you type, and that the driver passes it on to the game, refused lines and undo too.
+- The text map and the comic. Tests read seeded games back from both: the streets, chewing times,
+  buried houses, full mouths, free spoons and who has the word.
+- That the bubble hides no street, and no filled shape covers a roof's label or a chewing badge.
+  These tests don't see what lines and lettering cover. Porridge and fat cheeks can hide a street in
+  the comic, but the text map shows it until both of its ends are buried.
+- The red mark: that it's on the solver's panel and no other, that typing its advice saves the game,
+  and that it circles just those whom the advice names.
 - That the same seed and moves give the same comic.
