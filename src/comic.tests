@@ -192,3 +192,22 @@ test "the banner doesn't cover the badge of an eater in the bottom row" {
   expect sheet.insets[2].picture.labels.any(label => label.text == "1")
   readback.expect_clear_of_banner(sheet, sheet.insets[2])
 }
+
+// Returns what the bubble says in each panel, with the close-up last.
+fn speech(sheet: Page) -> List<Text> {
+  sheet.insets.map(inset => Text(readback.bubble(inset.picture).text))
+}
+
+test "someone who is cut off with their mouth full can't say the word" {
+  (game, _) = typed(builder.build(13), [
+    "eat L, tell H",
+    "tell N",
+    "tell O",
+    "eat J L, tell I",
+    "tell C",
+    "tell J",
+    "eat B J, wait",
+  ])
+  expect game.position().outcome == :cut_off
+  expect speech(svg.parse(draw(game, 13))).last_items(3) == ["Stop!", "Mmph!", "Mmph!"]
+}

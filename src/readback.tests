@@ -31,7 +31,7 @@ fn roofs(picture: Picture) -> List<Label> { picture.labels.filter(label => label
 // A badge counts the turns until a villager has swallowed.
 fn badges(picture: Picture) -> List<Label> { picture.labels.filter(label => label.text.size == 1) }
 
-fn bubble(picture: Picture) -> Label {
+pub fn bubble(picture: Picture) -> Label {
   bubbles = picture.labels.filter(label => label.text is "Stop!" | "Mmph!" | "Blub!" | "Stop?")
   expect bubbles.size == 1
   bubbles[0]
