@@ -211,3 +211,21 @@ test "someone who is cut off with their mouth full can't say the word" {
   expect game.position().outcome == :cut_off
   expect speech(svg.parse(draw(game, 13))).last_items(3) == ["Stop!", "Mmph!", "Mmph!"]
 }
+
+test "a lost game's last panel and close-up show its holder as they are, however it was lost" {
+  var states = Set<(Bool, Bool)>()
+  for seed in 0..60 {
+    place = samples.scribbled(seed)
+    if solver.solve(place, rules.opening(place)) is none { continue }
+    moves = samples.losing_moves(place, seed)
+    last = model.after(place, moves) else panic("the moves are allowed")
+    [panel, close_up] = svg.parse(draw(game_of(place, moves), seed)).insets.last_items(2)
+      else panic("a finished game has a close-up")
+    readback.expect_speech(panel.picture, last, last.word)
+    readback.expect_close_up(close_up.picture, last, last.word)
+    states.add((last.flooded.has(last.word), last.is_full(last.word)))
+  }
+
+  // The holder has been buried, chewing, and neither.
+  expect states.size == 3
+}

@@ -32,9 +32,33 @@ fn roofs(picture: Picture) -> List<Label> { picture.labels.filter(label => label
 fn badges(picture: Picture) -> List<Label> { picture.labels.filter(label => label.text.size == 1) }
 
 pub fn bubble(picture: Picture) -> Label {
-  bubbles = picture.labels.filter(label => label.text is "Stop!" | "Mmph!" | "Blub!" | "Stop?")
+  bubbles = picture.labels.filter(label => says_word(label) or label.text is "Mmph!" | "Blub!")
   expect bubbles.size == 1
   bubbles[0]
+}
+
+fn says_word(label: Label) -> Bool { label.text.starts_with("Stop") }
+
+pub fn expect_speech(picture: Picture, game: Model, holder: Int) {
+  expect says_word(bubble(picture)) == not (game.is_full(holder) or game.flooded.has(holder))
+}
+
+// Bulging cheeks are the only patches of pink on skin, as the blush of a thin face is a dot.
+fn full_mouths(picture: Picture) -> Int {
+  var cheeks = 0
+  for layer, shape in picture.shapes {
+    if shape.fill != :pink { continue }
+    under = picture.shapes[..layer].last_where(lower => lower.covers(shape.middle()))
+    if under?.fill is some(:peach | :tan | :cocoa) { cheeks += 1 }
+  }
+
+  cheeks / 2
+}
+
+// The close-up shows the same moment as the last panel.
+pub fn expect_close_up(picture: Picture, game: Model, holder: Int) {
+  expect_speech(picture, game, holder)
+  if not game.is_won() { expect full_mouths(picture) == Int(game.is_full(holder)) }
 }
 
 // The bubble points at its speaker. It may cross a street, but mustn't hide more than a sixth of
@@ -63,6 +87,8 @@ pub fn expect_scene(picture: Picture, game: Model, holder: Int) {
 
   expect_nothing_hidden(picture, game)
   expect_bubble(picture, holder, game.streets())
+  expect_speech(picture, game, holder)
+  expect full_mouths(picture) == corners.count(corner => game.is_full(corner))
   expect (bubble(picture).text == "Stop!")
     == (game.is_won() or not (game.is_over() or game.is_full(holder)))
 }

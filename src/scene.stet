@@ -211,6 +211,13 @@ fn mood(village: Village, position: Position, corner: Corner, has_spoken: Bool) 
 
 // Returns what the word sounds like, from whoever has it.
 pub fn utterance(position: Position) -> Str {
+  // Until the pot has it, the word is heard exactly from an empty mouth in an unburied house.
+  claim if position.outcome is not :won {
+    (result == "Stop!" or result == "Stop?")
+      == (position.houses[position.word].mouthful == 0
+        and not position.houses[position.word].is_buried)
+  }
+
   match position.outcome {
     :playing => if position.houses[position.word].can_speak() { "Stop!" } else { "Mmph!" }
     :won => "Stop!"
