@@ -1,6 +1,6 @@
 // The close-up that ends a finished game's comic.
 import markup
-import ./figures
+import ./figures { Mood }
 import ./game { Game }
 import ./lettering { Style }
 import ./pen { Pen, Point, ring, xy }
@@ -57,7 +57,9 @@ fn draw_defeat(edit pen: Pen, game: Game, size: Point) {
   // The holder is under their roof, or stranded on top of it.
   home = xy(middle - 230, 600)
   if not is_smothered {
-    pen.place(figures.head(1, looks(game, holder), :worried), home + xy(-30, -300), 0.95, -12)
+    house = game.position().houses[holder]
+    mood: Mood = if house.is_chewing() { :chewing(house.mouthful) } else { :worried }
+    pen.place(figures.head(1, looks(game, holder), mood), home + xy(-30, -300), 0.95, -12)
   }
 
   pen.place(figures.roof(1, holder, initial(holder)), home, 1, -6)

@@ -218,12 +218,11 @@ pub fn utterance(position: Position) -> Str {
         and not position.houses[position.word].is_buried)
   }
 
-  match position.outcome {
-    :playing => if position.houses[position.word].can_speak() { "Stop!" } else { "Mmph!" }
-    :won => "Stop!"
-    :smothered => "Blub!"
-    :cut_off => "Stop?"
-  }
+  if position.outcome is :won { return "Stop!" }
+  house = position.houses[position.word]
+  if house.is_buried { return "Blub!" }
+  if house.is_chewing() { return "Mmph!" }
+  if position.outcome is :cut_off { "Stop?" } else { "Stop!" }
 }
 
 // `mouth` is where the tail ends, measured from the centre before the bubble is scaled.
