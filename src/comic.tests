@@ -229,3 +229,10 @@ test "a lost game's last panel and close-up show its holder as they are, however
   // The holder has been buried, chewing, and neither.
   expect states.size == 3
 }
+
+test "nobody is eating in the close-up of a win that ends with both spoons free" {
+  place = builder.build(3)
+  game = game_of(place, samples.winning_moves(place))
+  expect game.position().free_spoons() == 2
+  expect readback.full_mouths(svg.parse(draw(game, 3)).insets[game.panels.size].picture) == 0
+}

@@ -44,7 +44,7 @@ pub fn expect_speech(picture: Picture, game: Model, holder: Int) {
 }
 
 // Bulging cheeks are the only patches of pink on skin, as the blush of a thin face is a dot.
-fn full_mouths(picture: Picture) -> Int {
+pub fn full_mouths(picture: Picture) -> Int {
   var cheeks = 0
   for layer, shape in picture.shapes {
     if shape.fill != :pink { continue }
