@@ -222,7 +222,7 @@ test "a lost game's last panel and close-up show its holder as they are, however
     [panel, close_up] = svg.parse(draw(game_of(place, moves), seed)).insets.last_items(2)
       else panic("a finished game has a close-up")
     readback.expect_speech(panel.picture, last, last.word)
-    readback.expect_close_up(close_up.picture, last, last.word)
+    _ = readback.expect_close_up(close_up.picture, last, last.word)
     states.add((last.flooded.has(last.word), last.is_full(last.word)))
   }
 
@@ -235,4 +235,21 @@ test "nobody is eating in the close-up of a win that ends with both spoons free"
   game = game_of(place, samples.winning_moves(place))
   expect game.position().free_spoons() == 2
   expect readback.full_mouths(svg.parse(draw(game, 3)).insets[game.panels.size].picture) == 0
+}
+
+test "a won game's close-up shows its eaters as they are, whether buried, chewing or done" {
+  var states = Set<(Bool, Bool)>()
+  for seed in 0..30 {
+    place = builder.build(seed)
+    moves = samples.winning_moves(place)
+    turns = turns_of(place, moves)
+    [before, last] = turns.last_items(2) else panic("a win takes a turn")
+    close_up = svg.parse(draw(game_of(place, moves), seed)).insets[turns.size].picture
+    for corner in readback.expect_close_up(close_up, last, before.word) {
+      expect moves.has(:eat(corner)) and corner != before.word
+      states.add((last.flooded.has(corner), last.is_full(corner)))
+    }
+  }
+
+  expect states.size == 3
 }

@@ -44,21 +44,36 @@ pub fn expect_speech(picture: Picture, game: Model, holder: Int) {
 }
 
 // Bulging cheeks are the only patches of pink on skin, as the blush of a thin face is a dot.
-pub fn full_mouths(picture: Picture) -> Int {
-  var cheeks = 0
+fn cheeks(picture: Picture) -> List<Point> {
+  var found = List<Point>()
   for layer, shape in picture.shapes {
     if shape.fill != :pink { continue }
     under = picture.shapes[..layer].last_where(lower => lower.covers(shape.middle()))
-    if under?.fill is some(:peach | :tan | :cocoa) { cheeks += 1 }
+    if under?.fill is some(:peach | :tan | :cocoa) { found.push(shape.middle()) }
   }
 
-  cheeks / 2
+  found
 }
 
-// The close-up shows the same moment as the last panel.
-pub fn expect_close_up(picture: Picture, game: Model, holder: Int) {
+pub fn full_mouths(picture: Picture) -> Int { cheeks(picture).size / 2 }
+
+// The close-up shows the same moment as the last panel. A roof there has just an initial, and
+// whoever isn't buried sits on top of theirs. Returns the corners that have a roof in it.
+pub fn expect_close_up(picture: Picture, game: Model, holder: Int) -> List<Int> {
   expect_speech(picture, game, holder)
-  if not game.is_won() { expect full_mouths(picture) == Int(game.is_full(holder)) }
+  var shown = List<Int>()
+  for roof in picture.labels.filter(label => label.text.size == 1) {
+    corner = Int(roof.text[0] - 'A')
+    seat = roof.at + xy(-15, -130)
+    expect layers_at(picture, seat).any(ink => ink is :peach | :tan | :cocoa)
+      == not game.flooded.has(corner)
+    expect cheeks(picture).any(cheek => (cheek - seat).length() < 200) == game.is_full(corner)
+    shown.push(corner)
+  }
+
+  expect game.is_won() or shown == [holder]
+  expect full_mouths(picture) == shown.count(corner => game.is_full(corner))
+  shown
 }
 
 // The bubble points at its speaker. It may cross a street, but mustn't hide more than a sixth of
