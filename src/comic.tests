@@ -239,9 +239,10 @@ test "nobody is eating in the close-up of a win that ends with both spoons free"
 
 test "a won game's close-up shows its eaters as they are, whether buried, chewing or done" {
   var states = Set<(Bool, Bool)>()
-  for seed in 0..30 {
-    place = builder.build(seed)
-    moves = samples.winning_moves(place)
+  for seed in 0..60 {
+    place = if seed < 30 { builder.build(seed) } else { samples.scribbled(seed) }
+    if solver.solve(place, rules.opening(place)) is none { continue }
+    moves = samples.greedy_moves(place)
     turns = turns_of(place, moves)
     [before, last] = turns.last_items(2) else panic("a win takes a turn")
     close_up = svg.parse(draw(game_of(place, moves), seed)).insets[turns.size].picture

@@ -24,18 +24,15 @@ fn draw_victory(edit pen: Pen, game: Game, size: Point) {
   speaker = game.panels[game.panels.size - 2].position.word
   pen.place(figures.starburst(1, xy(470, 400), :pink), xy(middle, 370))
 
-  // A wide panel has room for the other eaters, who are still at it.
+  draw_sea(edit pen, size, level: 600)
+
+  // A wide panel has room for two of the other eaters.
   if is_wide(size) {
-    others = eaters(game).filter(eater => eater != speaker).last_items(4)
-    for i, eater in others {
-      side: F64 = if i % 2 == 0 { -1 } else { 1 }
-      at = xy(middle + side * (740 - 70 * F64(i / 2)), 490 - 310 * F64(i / 2))
-      pen.place(figures.spoon(i, is_full: true), at + xy(side * 60, 60), 1.1, side * 25)
-      pen.place(figures.head(i, looks(game, eater), :chewing(3)), at, 1, side * 10)
+    for i, eater in eaters(game).filter(eater => eater != speaker).last_items(2) {
+      draw_stranded(edit pen, game, eater, xy(middle + if i == 0 { -680 } else { 720 }, 700), :glad)
     }
   }
 
-  draw_sea(edit pen, size, level: 600)
   pen.place(figures.head(1, looks(game, speaker), :shouting), xy(middle - 240, 450), 1.6, 8)
   pen.place(figures.pot(1, is_cooking: false), xy(middle + 230, 490), 1.1)
   pen.place(figures.bubble(1, "Stop, little pot!", mouth: xy(-150, 410)), xy(middle, 130), 0.75, -3)
@@ -53,18 +50,7 @@ fn draw_defeat(edit pen: Pen, game: Game, size: Point) {
   is_smothered = game.position().outcome is :smothered
   pen.place(figures.pot(1, is_cooking: true), xy(middle + 220, 330), 1.15, 7)
   draw_sea(edit pen, size, level: 450)
-
-  // The holder is under their roof, or stranded on top of it.
-  home = xy(middle - 230, 600)
-  if not is_smothered {
-    house = game.position().houses[holder]
-    mood: Mood = if house.is_chewing() { :chewing(house.mouthful) } else { :worried }
-    pen.place(figures.head(1, looks(game, holder), mood), home + xy(-30, -300), 0.95, -12)
-  }
-
-  pen.place(figures.roof(1, holder, initial(holder)), home, 1, -6)
-  pen.place(figures.waterline(1), home, 1, -6)
-  if is_smothered { pen.place(figures.peeping_eyes(1), home, 1, -6) }
+  draw_stranded(edit pen, game, holder, xy(middle - 230, 600), :worried)
   bubble = figures.bubble(
     1,
     scene.utterance(game.position()),
@@ -77,6 +63,23 @@ fn draw_defeat(edit pen: Pen, game: Game, size: Point) {
       lettering.write(edit pen, "Gloop", xy(middle + side * 700, 290), gloop)
     }
   }
+}
+
+// Draws a villager as the game left them: under their roof, or on top of it. `mood` is for one who
+// isn't chewing.
+fn draw_stranded(edit pen: Pen, game: Game, corner: Corner, home: Point, mood: Mood) {
+  house = game.position().houses[corner]
+  seat = home + xy(-30, -300)
+  if house.is_chewing() {
+    pen.place(figures.spoon(1, is_full: true), seat + xy(90, 60), 1, 25)
+    pen.place(figures.head(1, looks(game, corner), :chewing(house.mouthful)), seat, 0.95, -12)
+  } else if not house.is_buried {
+    pen.place(figures.head(1, looks(game, corner), mood), seat, 0.95, -12)
+  }
+
+  pen.place(figures.roof(1, corner, initial(corner)), home, 1, -6)
+  pen.place(figures.waterline(1), home, 1, -6)
+  if house.is_buried { pen.place(figures.peeping_eyes(1), home, 1, -6) }
 }
 
 fn is_wide(size: Point) -> Bool { size.x > scene.size.x }

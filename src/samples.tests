@@ -63,6 +63,19 @@ pub fn winning_moves(village: Village) -> List<Move> {
   solver.solve(village, rules.opening(village)) else panic("the village can be won")
 }
 
+// Wins as the solver does, but also orders every meal that doesn't spoil its plan.
+pub fn greedy_moves(village: Village) -> List<Move> {
+  var moves = winning_moves(village)
+  for at in reverse 0..moves.size {
+    for eater in 0..corner_count {
+      greedier = moves[..at] + [Move.eat(eater)] + moves[at..]
+      if model.after(village, greedier) is not none { moves = greedier }
+    }
+  }
+
+  moves
+}
+
 // Follows the solver for a while, and then plays at random until the game is lost. Random moves
 // alone would seldom last beyond the first turns.
 pub fn losing_moves(village: Village, seed: Int) -> List<Move> {
