@@ -254,3 +254,20 @@ test "a won game's close-up shows its eaters as they are, whether buried, chewin
 
   expect states.size == 3
 }
+
+test "the circle around a chewing listener doesn't strike out their badge" {
+  (game, _) = typed(builder.build(7), [
+    "eat L Q, tell M",
+    "tell N",
+    "tell O",
+    "eat P Q, tell I",
+    "tell J",
+    "tell D",
+  ])
+  sheet = svg.parse(draw(game, 7))
+  expect readback.marks(sheet)
+    == [Mark { panel: 5, banner: "Last chance! Next: tell P", circled: "P" }]
+  picture = sheet.insets[5].picture
+  [badge] = picture.labels.filter(label => label.text == "2") else panic("Piet has two turns left")
+  expect not picture.strikes_out(badge)
+}

@@ -3,7 +3,8 @@
 import ./pen { Ink, Point, xy }
 
 // A curve's control points are taken as part of its outline, since they lie close to it.
-pub data Shape { points: List<Point>, fill: Ink, stroke: Ink, low: Point, high: Point }
+// `reach` is half the width of its line.
+pub data Shape { points: List<Point>, fill: Ink, stroke: Ink, reach: F64, low: Point, high: Point }
 
 // `layer` is the number of shapes that were drawn before it.
 pub data Label { text: Text, at: Point, size: Point, layer: Size }
@@ -36,6 +37,18 @@ pub fn Shape.surrounds(self, point: Point) -> Bool {
 
 pub fn Shape.covers(self, point: Point) -> Bool { @fill != :clear and @surrounds(point) }
 
+// Returns whether the shape's line runs over a point.
+pub fn Shape.strikes(self, point: Point) -> Bool {
+  for i in 1..@points.size {
+    (from, to) = (@points[i - 1], @points[i])
+    along = (point - from).dot((to - from).normalize_or_zero()).clamp(0, (to - from).length())
+    nearest = from + (to - from).normalize_or_zero().scale(along)
+    if (point - nearest).length() < @reach { return true }
+  }
+
+  false
+}
+
 // Returns the colour on top at a point, leaving out lines and lettering.
 pub fn Picture.fill_at(self, point: Point) -> Ink {
   @shapes.last_where(shape => shape.covers(point))?.fill else :clear
@@ -47,6 +60,20 @@ pub fn Picture.shows(self, label: Label) -> Bool {
     point = label.at + label.size.times(part)
     not @shapes[label.layer..].any(shape => shape.covers(point))
   })
+}
+
+// Returns whether a later line runs through a label. One that only grazes its edge doesn't count.
+pub fn Picture.strikes_out(self, label: Label) -> Bool {
+  half = label.size.scale(0.5)
+  @shapes[label.layer..].any(shape => {
+    gap = (shape.low - label.at - half).max(label.at - half - shape.high)
+    max(gap.x, gap.y) < shape.reach and label.core().any(point => shape.strikes(point))
+  })
+}
+
+// Returns a grid of points over the middle three fifths of a label's height, from end to end.
+fn Label.core(self) -> List<Point> {
+  List.filled_by(33, i => @at + @size.times(xy(0.1 * F64(i / 3 - 5), 0.3 * F64(i % 3 - 1))))
 }
 
 pub fn Area.has(self, point: Point) -> Bool {
@@ -136,7 +163,8 @@ fn shape_of(tag: Str, here: Transform) -> Shape {
     high = high.max(point)
   }
 
-  Shape { points, fill: ink_of(tag, "fill"), stroke: ink_of(tag, "stroke"), low, high }
+  reach = number(required(tag, "stroke-width")) * here.axis.length() / 2
+  Shape { points, fill: ink_of(tag, "fill"), stroke: ink_of(tag, "stroke"), reach, low, high }
 }
 
 fn ink_of(tag: Str, name: Str) -> Ink {
