@@ -109,6 +109,7 @@ test "each panel of a seeded village reads back as the game, whether won, lost o
   expect last.is_won() or shows_whole_village(sheet.insets[turns.size - 1])
   expect readback.marks(sheet).is_empty() == (last.is_won() or not last.is_over())
   expect_reading_order(sheet)
+  readback.expect_legible_page(sheet)
   for number, plain in turns {
     holder = if plain.is_won() { turns[number - 1].word } else { plain.word }
     readback.expect_scene(sheet.insets[number].picture, plain, holder)
@@ -171,6 +172,7 @@ test "after any loss, typing the banner in place of the next turn saves the game
   advice = mark.banner.trim_prefix("Last chance! Next: ")
   expect mark.is_framed and shows_whole_village(sheet.insets[mark.panel])
   readback.expect_clear_of_banner(sheet, sheet.insets[mark.panel])
+  readback.expect_legible(sheet.insets[mark.panel].picture)
   expect reply.ends_with("in panel {mark.panel}. Turn {mark.panel + 1} could have been: {advice}")
 
   mended = lines[..mark.panel] + [advice]
@@ -270,4 +272,9 @@ test "the circle around a chewing listener doesn't strike out their badge" {
   picture = sheet.insets[5].picture
   [badge] = picture.labels.filter(label => label.text == "2") else panic("Piet has two turns left")
   expect not picture.strikes_out(badge)
+}
+
+test "the title can be read, however long the seed is" {
+  seed = each(0, Int.min_value(), Int.max_value())
+  readback.expect_legible_page(svg.parse(draw(Game.new(lane()), seed)))
 }

@@ -108,8 +108,20 @@ pub fn expect_scene(picture: Picture, game: Model, holder: Int) {
     == (game.is_won() or not (game.is_over() or game.is_full(holder)))
 }
 
+// A player needs to read every roof, every badge and the bubble.
+pub fn expect_legible(picture: Picture) {
+  needed = roofs(picture) + badges(picture) + [bubble(picture)]
+  expect needed.filter(label => not picture.is_legible(label)).map(label => label.text) == []
+}
+
+// This is the lettering outside the pictures: the title, captions, numbers and the banner.
+pub fn expect_legible_page(page: Page) {
+  spoiled = page.picture.labels.filter(label => not page.picture.is_legible(label))
+  expect spoiled.map(label => label.text) == []
+}
+
 fn expect_nothing_hidden(picture: Picture, game: Model) {
-  for label in roofs(picture) + badges(picture) { expect picture.shows(label) }
+  expect_legible(picture)
 
   // Only porridge and bulging cheeks may cover a street. The word's red arrow counts as one.
   for (from, to) in game.streets() {

@@ -82,3 +82,13 @@ test "the bubble stays in the scene and hides no street, whoever speaks and what
     }
   }
 }
+
+test "roofs, badges and the bubble can be read, whoever chews and whoever is circled" {
+  // The pot is next door to everyone, so that anyone may eat.
+  eater = each(1..23)
+  streets =
+    List.filled_by(22, i => Street { from: i + 1, to: 23 }) + [Street { from: 0, to: eater }]
+  place = Village { ..lane(), neighbours: village.neighbours_along(streets), pot: 23 }
+  game = game_of(place, [:eat(eater), :tell(eater)])
+  readback.expect_legible(svg.picture_of(draw(game, 1, readback.corners).text()))
+}

@@ -71,6 +71,18 @@ pub fn Picture.strikes_out(self, label: Label) -> Bool {
   })
 }
 
+// Returns whether no fill, line or other lettering spoils a label.
+pub fn Picture.is_legible(self, label: Label) -> Bool {
+  @shows(label)
+    and not @strikes_out(label)
+    and @labels.all(other => other == label or not other.overlaps(label))
+}
+
+fn Label.overlaps(self, other: Label) -> Bool {
+  room = (@size + other.size).scale(0.5)
+  (@at.x - other.at.x).abs() < room.x and (@at.y - other.at.y).abs() < room.y
+}
+
 // Returns a grid of points over the middle three fifths of a label's height, from end to end.
 fn Label.core(self) -> List<Point> {
   List.filled_by(33, i => @at + @size.times(xy(0.1 * F64(i / 3 - 5), 0.3 * F64(i % 3 - 1))))
