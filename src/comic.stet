@@ -72,10 +72,11 @@ fn draw_title(edit pen: Pen, seed: Int) {
     tilt: -1,
   })
 
-  lettering.write(
+  lettering.write_within(
     edit pen,
     "Village {seed}. Each roof shows an initial and a chewing time.",
     xy(middle, 182),
+    page_width - 640,
     Style { height: 22, ink: :brown },
   )
   pen.place(

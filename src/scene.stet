@@ -41,8 +41,6 @@ pub fn draw(game: Game, number: Size, circled: [Corner]) -> Html {
     if corner == village.pot { continue }
     has_spoken = corner == before.word and corner != position.word
     draw_home(edit pen, number * corner_count + corner, village, position, corner, has_spoken)
-    house = position.houses[corner]
-    if house.is_chewing() { draw_badge(edit pen, corner, house.mouthful, bubble) }
   }
 
   for corner in circled {
@@ -50,8 +48,11 @@ pub fn draw(game: Game, number: Size, circled: [Corner]) -> Html {
     pen.curve(circle + circle[..3], :red, 10)
   }
 
+  // These go over the circles, which pass through the same place.
   for corner, house in position.houses {
-    if before.houses[corner].is_chewing() and not house.is_chewing() {
+    if house.is_chewing() {
+      draw_badge(edit pen, corner, house.mouthful, bubble)
+    } else if before.houses[corner].is_chewing() {
       gulp = Style { height: 21, ink: :white, halo: :black, weight: 4.6, tilt: -8 }
       lettering.write(edit pen, "Gulp", spot(corner) + xy(0, 50), gulp)
     }
