@@ -150,3 +150,9 @@ test "a line that's refused at its end takes back the orders at its start" {
   var game = copy before
   expect answer(edit game, line) == reason and game == before
 }
+
+test "the pot can be told as the pot" {
+  var game = game_of(lane(), [eat('C'), tell('B'), tell('C')])
+  expect answer(edit game, "tell the pot").lines().last()
+    == "The pot stops. Nobody wants supper. You win!"
+}
