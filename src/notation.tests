@@ -30,3 +30,20 @@ test "a formatted plan reads back the same" (moves: List<Move>) {
 test "any line is parsed or refused" (line: Text) {
   _ = parse(lane(), line) catch _ {}
 }
+
+test "whatever the game calls someone can be typed back, in a list too" {
+  place = Village { ..lane(), old_woman: each(0, 6, 12, 18) }
+  for first in 0..24 {
+    expect parse(place, "tell {place.name(first)}") == [:tell(first)]
+    for second in 0..24 {
+      line = "eat {place.name(first)} {place.name(second)}, wait"
+      expect parse(place, line) == [:eat(first), :eat(second), :wait]
+    }
+  }
+}
+
+test "a word that names nobody is the mistake, wherever it is among the names" {
+  (verb, before, after) =
+    (each("eat", "tell"), each("", "b", "old agnes"), each("", "c", "the pot"))
+  expect parse(lane(), "{verb} {before} zed {after}") fails :nobody_called("zed")
+}
