@@ -39,17 +39,32 @@ pub fn parse(village: Village, line: Str) -> List<Move> {
 fn is_verb(word: Str) -> Bool { word is "eat" | "tell" | "wait" }
 
 fn parse_clause(village: Village, verb: Str, names: [Str]) -> List<Move> {
-  match (verb, names) {
+  if verb == "wait" and not names.is_empty() { fail Mistake.turn_has_ended }
+  corners = find_all(village, names)
+  match (verb, corners) {
     ("wait", []) => [:wait]
     (_, []) => fail Mistake.nobody_named
-    ("eat", _) => names.map(name => Move.eat(find(village, name)))
-    ("tell", [name]) => [:tell(find(village, name))]
+    ("eat", _) => corners.map(corner => Move.eat(corner))
+    ("tell", [listener]) => [:tell(listener)]
     else => fail Mistake.turn_has_ended
   }
 }
 
-fn find(village: Village, name: Str) -> Corner {
-  village.corner_called(name) else fail Mistake.nobody_called(name)
+// A name may take two words, as "the pot" and "old agnes" do.
+fn find_all(village: Village, words: [Str]) -> List<Corner> {
+  var corners = List<Corner>(), at = 0
+  while at < words.size {
+    if at + 1 < words.size
+        and village.corner_called("{words[at]} {words[at + 1]}") is some(corner) {
+      corners.push(corner)
+      at += 2
+    } else {
+      corners.push(village.corner_called(words[at]) else fail Mistake.nobody_called(words[at]))
+      at += 1
+    }
+  }
+
+  corners
 }
 
 pub fn format(village: Village, moves: [Move]) -> Text {

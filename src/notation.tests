@@ -18,7 +18,7 @@ test "each mistake is named" {
   expect parse(lane(), "tell zed") fails :nobody_called("zed")
   expect parse(
     lane(),
-    each("tell b eat c", "tell b c", "wait wait", "wait b"),
+    each("tell b eat c", "tell b c", "wait wait", "wait b", "wait twice"),
   ) fails :turn_has_ended
 }
 

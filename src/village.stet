@@ -151,10 +151,12 @@ pub fn Village.name(self, corner: Corner) -> Text {
 
 pub fn initial(corner: Corner) -> Str { names[corner][..1] }
 
-// Finds the corner that a player means by an initial, a name or "pot", in either case.
+// Finds the corner that a player means by an initial, a name, "pot", or what a sentence calls them,
+// in either case.
 pub fn Village.corner_called(self, word: Str) -> Corner? {
   if word.equals_no_case_ascii("pot") { return @pot }
   for corner in 0..corner_count {
+    if word.equals_no_case_ascii(@name(corner)) { return corner }
     if corner == @pot { continue }
     if word.equals_no_case_ascii(initial(corner)) or word.equals_no_case_ascii(names[corner]) {
       return corner
