@@ -53,7 +53,12 @@ pub fn House.is_chewing(self) -> Bool { @mouthful > 0 }
 
 pub fn House.can_speak(self) -> Bool { not @is_chewing() and not @is_buried }
 
-pub fn Position.is_lost(self) -> Bool { @outcome is :smothered | :cut_off }
+pub fn Position.is_lost(self) -> Bool {
+  // Every end but a win is a loss, and so gets a last chance marked.
+  claim result == (@outcome is not :playing and @outcome is not :won)
+
+  @outcome is :smothered | :cut_off
+}
 
 pub fn Position.free_spoons(self) -> Int {
   spoon_count - @houses.count(house => house.is_chewing())
@@ -105,8 +110,13 @@ pub fn step(village: Village, position: Position, move: Move) -> Position {
     }
   }
 
-  claim if succeeds and move is not :eat(_) and result.outcome is not :won {
-    is_one_turn_on(village, position.houses, result.houses)
+  // The word stops the pot before it can bury anyone else.
+  claim if succeeds and move is not :eat(_) {
+    if result.outcome is :won {
+      result.houses == position.houses
+    } else {
+      is_one_turn_on(village, position.houses, result.houses)
+    }
   }
 
   // The game is lost at the end of a turn, and exactly when the word is buried or cut off.
