@@ -125,8 +125,13 @@ fn expect_nothing_hidden(picture: Picture, game: Model) {
 
   // Only porridge and bulging cheeks may cover a street. The word's red arrow counts as one.
   for (from, to) in game.streets() {
-    if [from, to].any(end => game.flooded.has(end) or game.is_full(end)) { continue }
-    expect points_along(from, to).count(point => picture.fill_at(point) is :paper | :red) >= 10
+    eaters = [from, to].count(end => game.is_full(end))
+    if game.flooded.has(from) or game.flooded.has(to) or eaters == 2 { continue }
+    in_sight = points_along(from, to).filter(point => picture.fill_at(point) is :paper | :red)
+    expect eaters == 1 or in_sight.size >= 10
+
+    // The word could take this street, so some of it shows past the cheeks and any lettering.
+    expect in_sight.count(point => not picture.labels.any(label => label.has(point))) >= 5
   }
 }
 

@@ -78,6 +78,10 @@ pub fn Picture.is_legible(self, label: Label) -> Bool {
     and @labels.all(other => other == label or not other.overlaps(label))
 }
 
+pub fn Label.has(self, point: Point) -> Bool {
+  Area { low: @at - @size.scale(0.5), size: @size }.has(point)
+}
+
 fn Label.overlaps(self, other: Label) -> Bool {
   room = (@size + other.size).scale(0.5)
   (@at.x - other.at.x).abs() < room.x and (@at.y - other.at.y).abs() < room.y
