@@ -71,11 +71,13 @@ pub fn Picture.strikes_out(self, label: Label) -> Bool {
   })
 }
 
-// Returns whether no fill, line or other lettering spoils a label.
+// Returns whether no later fill, line or lettering spoils a label.
 pub fn Picture.is_legible(self, label: Label) -> Bool {
   @shows(label)
     and not @strikes_out(label)
-    and @labels.all(other => other == label or not other.overlaps(label))
+    and @labels.all(
+      other => other == label or other.layer < label.layer or not other.overlaps(label)
+    )
 }
 
 pub fn Label.has(self, point: Point) -> Bool {
