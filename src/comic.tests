@@ -96,9 +96,9 @@ fn shows_whole_village(inset: Inset) -> Bool {
 }
 
 test "each panel of a seeded village reads back as the game, whether won, lost or left" {
-  // In 11 the bubble lies over a gulp, in 31 red-haired Veit gets the close-up, and in 76 a lump of
-  // porridge comes near a dry house.
-  seed = each(0, 1, 2, 3, 4, 5, 6, 7, 8, 9, 11, 31, 76)
+  // In 11 the bubble lies over a gulp, and in 25 it points at a sunken roof. In 31 red-haired Veit
+  // gets the close-up, and in 76 a lump of porridge comes near a dry house.
+  seed = each(0, 1, 2, 3, 4, 5, 6, 7, 8, 9, 11, 25, 31, 76)
   place = builder.build(seed)
   plan = samples.winning_moves(place)
   moves = each(plan, samples.losing_moves(place, seed), copy plan[..plan.size - 3])
