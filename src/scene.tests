@@ -1,6 +1,7 @@
 import ./builder
 import ./model { Model }
 import ./readback
+import ./rules { Move }
 import ./samples { eat, game_of, lane, tell }
 import ./solver
 import ./svg
@@ -91,4 +92,17 @@ test "roofs, badges and the bubble can be read, whoever chews and whoever is cir
   place = Village { ..lane(), neighbours: village.neighbours_along(streets), pot: 23 }
   game = game_of(place, [:eat(eater), :tell(eater)])
   readback.expect_legible(svg.picture_of(draw(game, 1, readback.corners).text()))
+}
+
+test "the bubble clears the roof of whoever is buried with the word, however it tilts" {
+  (holder, waits) = (each(1..22), each(0..4))
+  streets = [(0, 22), (22, 23), (0, holder), (holder, 23)].map(((from, to)) => Street { from, to })
+  place = Village { ..lane(), neighbours: village.neighbours_along(streets), pot: 23 }
+
+  // Each panel shakes the pen its own way, so the pot's neighbours put the end off for a while.
+  var moves = List<Move>()
+  for _ in 0..waits { moves += [:eat(22), :eat(holder), :wait, :wait] }
+  game = game_of(place, moves + [:tell(holder)])
+  expect game.position().outcome == :smothered
+  readback.expect_legible(svg.picture_of(last_scene(game)))
 }
