@@ -29,7 +29,7 @@ pub fn draw(game: Game, number: Size, circled: [Corner]) -> Html {
 
   // The pot can't hold the word, so the winning bubble stays with whoever said it.
   speaker = if position.outcome is :won { before.word } else { position.word }
-  bubble = bubble_for(village, speaker)
+  bubble = bubble_for(village, speaker, is_sunk: position.houses[speaker].is_buried)
   var pen = Pen.new(number, shake: 3)
   pen.scribble(size, :grass)
   draw_streets(edit pen, village)
@@ -230,14 +230,15 @@ pub fn utterance(position: Position) -> Str {
 data Bubble { centre: Point, mouth: Point, scale: F64, tilt: F64 = 0 }
 
 // The bubble trails behind the word, unless it would hide a street or leave the panel. If it has no
-// block to itself, it shrinks to fit above the street.
-fn bubble_for(village: Village, speaker: Corner) -> Bubble {
+// block to itself, it shrinks to fit above the street. Its tail stops short of a sunken roof, whose
+// label is where the mouth was.
+fn bubble_for(village: Village, speaker: Corner, is_sunk: Bool) -> Bubble {
   sides = [-1, 1].filter(side => 0 <= column_of(speaker) + side < columns)
   side = sides.first_where(side => diagonal_above(village, speaker, side) is none) else sides[0]
   lean = F64(side)
   street = diagonal_above(village, speaker, side) else return Bubble {
     centre: spot(speaker) + xy(lean * 75, -88),
-    mouth: xy(-lean * 140, 245),
+    mouth: if is_sunk { xy(-lean * 150, 150) } else { xy(-lean * 140, 245) },
     scale: 0.29,
     tilt: lean * 5,
   }

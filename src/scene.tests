@@ -75,7 +75,7 @@ test "the bubble stays in the scene and hides no street, whoever speaks and what
   for speaker in 0..24 {
     for words in ["Stop!", "Mmph!", "Blub!", "Stop?"] {
       var pen = Pen.new(speaker, shake: 3)
-      draw_bubble(edit pen, speaker, bubble_for(place, speaker), words)
+      draw_bubble(edit pen, speaker, bubble_for(place, speaker, is_sunk: words == "Blub!"), words)
       picture = svg.picture_of(pen.finish().text())
       readback.expect_bubble(picture, speaker, Model.new(place).streets())
       frame = svg.Area { low: xy(0, 0), size }
