@@ -10,7 +10,7 @@ the flood. Every game is drawn as an SVG comic in fat felt-tip.
     tmp/mouthful solve 3 --out solved.svg  # print the moves that win it, and draw those
     printf 'eat L Q, tell B\ntell C\ntell D\n' | tmp/mouthful play 3   # lose in three turns
 
-Any 64-bit integer is a seed. When you play at a keyboard, the comic is redrawn after every move, so
+Any 64-bit integer is a seed. When you play at a keyboard, the comic is redrawn after every turn, so
 you can reload it in a browser and use it as your board. The driver also prints a map.
 
 ## How to play
@@ -38,8 +38,8 @@ You can also type `hint`, `solve`, `undo`, `map`, `help` and `quit`.
 - A villager may eat exactly when their house is unburied, their mouth is empty, there's porridge
   next door and a spoon is free. That fills their mouth for their chewing time, and nobody else's.
   No more than two ever chew at once, and nobody is buried while they chew.
-- Each turn but the winning one, the porridge spreads exactly one street, except to those who are
-  chewing.
+- Each turn, the porridge spreads exactly one street, except to those who are chewing. Telling the
+  pot stops it before it spreads again.
 - A game is won exactly when the pot is told. It's lost exactly when the word is buried, or no
   unburied route leads from it to the pot, and playing on could then never win. You can always wait
   until the game is over, and can do nothing after that.
@@ -54,6 +54,7 @@ anything is printed or drawn.
   back this turn's orders, or else the last turn, and nothing more.
 - After a loss in a village that could be won, the solver picks an earlier panel. That panel can be
   won from, and no later one can.
+- Until the game is won, the text for the bubble is the word exactly when its holder can speak.
 
 ## What's checked on every run
 Villages are drawn from the seed until one passes the builder's checks. That this search ends is
@@ -70,9 +71,12 @@ and in seeded ones.
 - Reading what you type, and that the driver passes it on to the game, refused lines and undo too.
 - The text map and the comic. Tests read seeded games back from both: the streets, chewing times,
   buried houses, full mouths, free spoons and who has the word.
-- That the bubble hides no street, and no filled shape covers a roof's label or a chewing badge.
-  These tests don't see what lines and lettering cover. Porridge and fat cheeks can hide a street in
-  the comic, but the text map shows it until both of its ends are buried.
+- That the close-up shows villagers as the game left them.
+- That the bubble hides no street, and no shape, line or lettering spoils a roof's label, a chewing
+  badge, the bubble or a caption.
+- That a street between two standing houses shows in the comic, unless both are chewing. Then their
+  cheeks can hide it, as porridge can hide any other. The text map shows a street until both of its
+  ends are buried.
 - The red mark: that it's on the solver's panel and no other, that typing its advice saves the game,
   and that it circles just those whom the advice names.
 - That the same seed and moves give the same comic.
