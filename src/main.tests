@@ -67,3 +67,39 @@ test "at a keyboard, the comic is redrawn after each turn" with scenarios {
     expect player.wait_for_exit(1s) == 0
   })
 }
+
+test "a typo stops a piped game at its line, with the comic so far" with scenarios {
+  with_tool(() => {
+    quitter = run_command("play 3 --out quit.svg", input: "eat L Q, tell B\nquit\n")
+    lines =
+      "eat L Q, tell B\ntel C\neat L, tell D\neat K, tell J\neat L, tell K\ntell L\ntell pot\n"
+    expect run_command("play 3", input: lines) == CommandResult {
+      exit_code: 1,
+      stdout: "{quitter.stdout}That isn't a move. Type help to see the moves.\n",
+      stderr: "The comic is in comic.svg\nmouthful: stopped at line 2\n",
+    }
+
+    expect read_file("comic.svg") == read_file("quit.svg")
+  })
+}
+
+test "a forbidden move stops a piped game, and a blank line or an idle undo is just counted"
+    with scenarios {
+  with_tool(() => {
+    result = run_command("play 3", input: "undo\n\neat L Q\neat X\ntell B\n")
+    expect result.exit_code == 1 and result.stderr.ends_with("stopped at line 4\n")
+    expect result.stdout.contains("Free spoons: 2\nThere's nothing to take back.\n")
+    expect result.stdout.ends_with("Free spoons: 0\nBoth spoons are in use.\n")
+  })
+}
+
+test "at a keyboard, a refused line is explained and the game goes on" with scenarios {
+  with_tool(() => {
+    player = scenarios.start_command("play 3", has_terminal: true)
+    player.type_text("tel B\ntell pot\n{solution_of_3}")
+    expect player.wait_for_exit(1s) == 0
+    shown = player.terminal_output()
+    expect shown.contains("That isn't a move.") and shown.contains("No street leads from")
+    expect shown.contains("You win!") and not shown.contains("stopped")
+  })
+}
