@@ -1,5 +1,9 @@
 // These tests run the real main on a simulated machine.
 import server/scenarios { CommandResult, read_file, run_command }
+import ./model
+import ./rules { Move }
+import ./samples
+import ./village
 
 fn with_tool(scene: fn()) { scenarios.run(main, autostart: false, scene) }
 
@@ -101,5 +105,92 @@ test "at a keyboard, a refused line is explained and the game goes on" with scen
     shown = player.terminal_output()
     expect shown.contains("That isn't a move.") and shown.contains("No street leads from")
     expect shown.contains("You win!") and not shown.contains("stopped")
+  })
+}
+
+// A line of a piped game. `good` is the solver's next few moves, and another `u8` picks from a
+// list.
+type Line = good(count: u8) | allowed(u8) | any_move(Move) | undo | solve | idle(u8) | garbled(u8)
+type Lines = List<Line> where it.size <= 12
+type SmallSeed = Int where 0 <= it < 8
+
+const idle_lines: [Str] = ["", "  ", "map", "help", "HINT"]
+const garbled_lines: [Str] = ["tel B", "tell", "eat zed", "wait, wait", "undo 2", "stop", "é"]
+
+// What has been piped in, and what the model makes of it. `history` has the moves that stand.
+data Script {
+  place: village.Village,
+  lines: List<Text> = [],
+  history: List<Move> = [],
+  is_refused: Bool = false,
+}
+
+fn Script.plain(self) -> model.Model {
+  model.after(@place, @history) else panic("the history has only allowed moves")
+}
+
+fn Script.has_ended(self) -> Bool { @is_refused or @plain().is_over() }
+
+fn Script.plan(self) -> List<Move> {
+  solver.solve(@place, samples.after(@place, @history)) else []
+}
+
+fn Script.add_move(edit self, move: Move) {
+  @lines.push(notation.format(@place, [move]))
+  @is_refused = model.after(@place, @history + [move]) is none
+  if not @is_refused { @history.push(move) }
+}
+
+fn Script.add(edit self, line: Line) {
+  match line {
+    :good(count) => for move in @plan().first_items(count % 8) { @add_move(move) }
+    :allowed(pick) => {
+      choices = @plain().allowed_moves()
+      @add_move(choices[pick % choices.size])
+    }
+    :any_move(move) => @add_move(move)
+    :undo => {
+      @lines.push("undo")
+      _ = @history.pop()
+      while @history.last() is some(:eat(_)) { _ = @history.pop() }
+    }
+    :solve => {
+      @lines.push("solve")
+      @history += @plan()
+    }
+    :idle(pick) => @lines.push(idle_lines[pick % idle_lines.size])
+    :garbled(pick) => {
+      @lines.push(garbled_lines[pick % garbled_lines.size])
+      @is_refused = true
+    }
+  }
+}
+
+fn pipe(seed: Int, lines: [Text]) -> CommandResult {
+  run_command("play {seed}", input: lines.map(line => "{line}\n").join(""))
+}
+
+test "a piped game exits with 0 exactly when no line is refused, and draws the moves that stand" (
+  seed: SmallSeed,
+  lines: Lines,
+) with scenarios {
+  var script = Script { place: builder.build(seed) }
+  for line in lines {
+    if not script.has_ended() { script.add(line) }
+  }
+
+  with_tool(() => {
+    // None of these may be read.
+    rest: List<Text> = if script.has_ended() { ["undo", "tel B", "solve"] } else { [] }
+    result = pipe(seed, script.lines + rest)
+    expect result.exit_code == Int(script.is_refused)
+    expect read_file("comic.svg") == comic.draw(samples.game_of(script.place, script.history), seed)
+    if script.is_refused {
+      expect result.stderr.ends_with("stopped at line {script.lines.size}\n")
+      before = pipe(seed, script.lines[..script.lines.size - 1])
+      expect result.stdout.strip_prefix(before.stdout) is some(reason) and reason.count("\n") == 1
+    } else {
+      expect result.stderr == "The comic is in comic.svg\n"
+    }
   })
 }
