@@ -1,19 +1,7 @@
 # Notes
 
 ## Open questions
-- **How many may eat at once?** The spec sets no limit. With none, everyone around the pot eats
-  for ever, and every village is won without a thought. So a village has two spoons, and an eater
-  keeps one until they swallow.
-- **Where does the word have to go?** The spec only says that it stops the pot. Here the pot stands
-  on a corner of its own, and one of its neighbours has to say the word to it.
-- **May two eaters hold the porridge for ever?** In about one village in ten they can, and the word
-  then has all the time it likes. In village 247, L and W do it from the first turn. The builder
-  could refuse such villages, but their seeds would then give different ones.
-- **Should the comic go to a pipe?** It's only saved to a file. `--out` refuses a named pipe, and
-  `--out /dev/stdout` puts the moves in front of the SVG, so no browser can open it. To print it
-  cleanly, the moves and the map would have to go to standard error.
-- **Should a refused line stop a piped game?** Here the driver reads on and exits with 0, so after a
-  typo the later lines are played a turn early.
+None.
 
 ## What must always hold
 1. A villager can speak exactly when their mouth is empty and their house is unburied.
@@ -25,8 +13,12 @@
    is no rescue, there is none.
 6. After a loss, the marked panel is the last one from which I could still have won.
 7. The same seed and the same moves give the same village and the same comic.
+8. A piped game that exits with 0 had no line refused.
 
 ## Other rules
+- A village has two spoons, and an eater keeps one until they swallow.
+- The pot stands on a corner of its own, and one of its neighbours has to say the word to it.
+- A village where two eaters can hold out for ever is allowed, and every seed keeps its village.
 - A village is a grid of 6 by 4 corners. The old woman is in the first column, at least seven
   streets from the pot, and the pot has more neighbours than there are spoons.
 - No village is won by rushing the word down a shortest route while its messengers eat as the
@@ -45,11 +37,18 @@
 - The text map leaves out a street once both of its ends are buried.
 - A villager is typed by their initial or their name, and "Old Agnes" and "the pot" are names too.
 - Orders to eat may come on lines of their own, and the comic shows them once their turn has ended.
-  A line that's refused changes nothing and costs no turn, and the driver reads on, even from a pipe.
+- A line is refused if it isn't understood, or has a move that the rules forbid. It changes nothing
+  and costs no turn. An `undo` with nothing to take back isn't refused, and nor is a `hint` or
+  `solve` that finds no rescue.
+- At a keyboard, the driver reads on after a refused line. Otherwise it prints the reason, saves the
+  comic as after `quit`, and puts `stopped at line N` on standard error. Lines count from 1, blank
+  ones too.
 - The driver stops when the game is won or lost, so a loss can't be undone. After `quit`, or at the
   end of its input, it saves the turns so far, with no ending and no mark.
-- The comic replaces any file of its name, even the one that the moves came from.
-- The exit code is 0 however the game went, 1 if the input can't be read or the comic can't be
-  saved, 2 for a wrong command line, and 101 if the output can't be written. A closed pipe, as after
-  `| head`, ends the program with 141, and the comic may not be saved.
+- The comic goes only to a file. It replaces any file of its name, even the one that the moves came
+  from.
+- The exit code is 0 for a game that's won, lost or left, 1 if a refused line stops it, the input
+  can't be read or the comic can't be saved, 2 for a wrong command line, and 101 if the output can't
+  be written. A closed pipe, as after `| head`, ends the program with 141, and the comic may not be
+  saved.
 - A game has no limit on its turns, and each adds about 200 KB to the comic.

@@ -11,7 +11,8 @@ the flood. Every game is drawn as an SVG comic in fat felt-tip.
     printf 'eat L Q, tell B\ntell C\ntell D\n' | tmp/mouthful play 3   # lose in three turns
 
 Any 64-bit integer is a seed. When you play at a keyboard, the comic is redrawn after every turn, so
-you can reload it in a browser and use it as your board. The driver also prints a map.
+you can reload it in a browser and use it as your board. The driver also prints a map. When the
+moves come from a pipe or a file, the first line that's refused stops the game, with exit code 1.
 
 ## How to play
 Each villager has an initial and a chewing time, as in `K2`. Type one turn on a line, as in
@@ -56,6 +57,10 @@ anything is printed or drawn.
   won from, and no later one can.
 - Until the game is won, the text for the bubble is the word exactly when its holder can speak.
 
+**The driver.**
+- If a piped game exits with 0, no line was turned down by the code that reads moves, or by the
+  rules.
+
 ## What's checked on every run
 Villages are drawn from the seed until one passes the builder's checks. That this search ends is
 only tested, and it takes a fraction of a second.
@@ -69,6 +74,7 @@ Many tests compare the game with a separate, plain model, move by move, in small
 and in seeded ones.
 - That the solver's list of moves is a shortest one.
 - Reading what you type, and that the driver passes it on to the game, refused lines and undo too.
+- That a piped game stops at its first refused line, names it, and draws the turns before it.
 - The text map and the comic. Tests read seeded games back from both: the streets, chewing times,
   buried houses, full mouths, free spoons and who has the word.
 - That the close-up shows villagers as the game left them.

@@ -20,11 +20,14 @@ const help = """
   {board.key}
   """
 
-pub type Reply = say(Text) | quit
+// A line is refused if it isn't understood, or has a move that the rules forbid.
+pub type Reply = say(Text) | refuse(reason: Text) | quit
 
 pub fn greeting(game: Game) -> Text { "{help}\n\n{story.caption(game, 0)}\n{scene(game)}" }
 
 pub fn respond(edit game: Game, line: Str) -> Reply {
+  claim (result is :refuse(_)) == (notation.parse failed or Game.make failed)
+
   :say(match line.trim().lower_ascii() {
     "quit" => return :quit
     "help" => help
@@ -35,26 +38,26 @@ pub fn respond(edit game: Game, line: Str) -> Reply {
       none => too_late(game)
     }
     "solve" => match solver.solve(game.village, game.position()) {
-      some(plan) => make_moves(edit game, plan)
+      some(plan) => return make_moves(edit game, plan)
       none => too_late(game)
     }
     else => {
       moves = notation.parse(game.village, line) catch mistake {
-        return :say(mistake.explanation())
+        return :refuse(mistake.explanation())
       }
 
-      make_moves(edit game, moves)
+      return make_moves(edit game, moves)
     }
   })
 }
 
-fn make_moves(edit game: Game, moves: [Move]) -> Text {
+fn make_moves(edit game: Game, moves: [Move]) -> Reply {
   first = game.turn()
-  game.make(moves) catch refusal { return story.explain(game.village, refusal) }
+  game.make(moves) catch refusal { return :refuse(story.explain(game.village, refusal)) }
 
   var text = ""
   for turn in first..game.turn() { text.add("Turn {turn}: {story.caption(game, turn)}\n") }
-  text + scene(game)
+  :say(text + scene(game))
 }
 
 fn scene(game: Game) -> Text {

@@ -3,7 +3,7 @@ import ./model { Model }
 import ./samples { eat, game_of, lane, tell }
 
 fn answer(edit game: Game, line: Str) -> Text {
-  :say(text) = respond(edit game, line) else panic("the driver quit")
+  :say(text) = respond(edit game, line) else panic("the line should be accepted")
   text
 }
 
@@ -24,7 +24,7 @@ test "a refused line says why, and changes nothing" {
   )
   before = game_of(lane(), [eat('C'), tell('B'), :wait, eat('C'), tell('C')])
   var game = copy before
-  expect answer(edit game, line) == reason and game == before
+  expect respond(edit game, line) == :refuse(reason) and game == before
 }
 
 test "typing each hint wins the game" {
@@ -128,10 +128,14 @@ test "any mix of moves, refused lines and undo leaves the model's panels" (
       _ = answer(edit game, idle.name)
     } else {
       moves = moves_for(action, edit game, plain)
-      reply = answer(edit game, notation.format(place, moves))
+      reply = respond(edit game, notation.format(place, moves))
       is_allowed = model.after(place, history + moves) is not none
-      expect reply.contains(board.draw(place, game.position())) == is_allowed
-      if is_allowed { history += moves }
+      if is_allowed {
+        expect reply is :say(text) and text.contains(board.draw(place, game.position()))
+        history += moves
+      } else {
+        expect reply is :refuse(reason) and reason.lines().size == 1
+      }
     }
 
     expect_panels(game, history)
@@ -148,7 +152,7 @@ test "a line that's refused at its end takes back the orders at its start" {
   )
   before = game_of(builder.build(3), [eat('L'), eat('Q'), tell('B'), tell('C')])
   var game = copy before
-  expect answer(edit game, line) == reason and game == before
+  expect respond(edit game, line) == :refuse(reason) and game == before
 }
 
 test "the pot can be told as the pot" {

@@ -20,22 +20,35 @@ type Command =
 
 Options is cli.Cli { out as "-o --out FILE", command as "COMMAND" }
 
-fn play(seed: Int, out: Path) -> Game {
-  var game = Game.new(builder.build(seed)), input = io.stdin()
+// `stopped_at` is the number of the refused line that stopped a piped game.
+data Session { game: Game, stopped_at: Int? = none }
+
+fn play(seed: Int, out: Path) -> Session {
+  var game = Game.new(builder.build(seed)), input = io.stdin(), line_number = 0
+  is_keyboard = Terminal.is_terminal(:input)
   Console.print(driver.greeting(game))
   while not game.is_over() {
     // Someone at a keyboard can keep the comic open, and use it as their board.
-    if Terminal.is_terminal(:input) {
+    if is_keyboard {
       io.save(out, comic.draw(game, seed))
       io.write_stdout("turn {game.turn()}> ")
     }
 
     line = input.read_line() else break
-    :say(text) = driver.respond(edit game, line.utf8_lossy()) else break
-    Console.print(text)
+    line_number += 1
+    match driver.respond(edit game, line.utf8_lossy()) {
+      :say(text) => Console.print(text)
+      :refuse(reason) => {
+        Console.print(reason)
+
+        // The rest of a pipe was written for a game in which this line had been played.
+        if not is_keyboard { return Session { game, stopped_at: line_number } }
+      }
+      :quit => break
+    }
   }
 
-  game
+  Session { game }
 }
 
 fn solve(seed: Int) -> Game {
@@ -46,19 +59,26 @@ fn solve(seed: Int) -> Game {
   game
 }
 
-fn run(options: Options) {
+fn run(options: Options) -> u8 {
   out: Path = options.out?.path() else "comic.svg"
-  (game, seed) = match options.command {
+  (session, seed) = match options.command {
     :play(seed) => (play(seed, out), seed)
-    :solve(seed) => (solve(seed), seed)
+    :solve(seed) => (Session { game: solve(seed) }, seed)
   }
 
-  io.save(out, comic.draw(game, seed))
+  io.save(out, comic.draw(session.game, seed))
   io.print_error("The comic is in {out}")
+  line_number = session.stopped_at else return 0
+  io.report(1, "mouthful: stopped at line {line_number}")
 }
 
 fn main() -> u8 {
+  // A piped game that exits with 0 had no line that wasn't understood, and no forbidden move.
+  claim if result == 0 {
+    Terminal.is_terminal(:input) returned true
+      or (notation.parse never failed and Game.make never failed)
+  }
+
   options = cli.read<Options>("mouthful") catch e { return cli.report(e) }
-  run(options) catch e { return io.report(1, "mouthful: {e}") }
-  0
+  run(options) catch e { io.report(1, "mouthful: {e}") }
 }

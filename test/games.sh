@@ -25,10 +25,18 @@ for seed in $(seq 1 20) -9223372036854775808 9223372036854775807; do
   expect_text comic.svg 'Last chance! Next: tell pot'
   expect_svg comic.svg
 
-  # Refused lines, and turns that are undone and played again, leave no trace in that comic.
-  { sed '$d' plan | awk '{ print; print "eat pot"; print "undo"; print }'; printf 'wait\nwait\n'; } |
+  # Turns that are undone and played again leave no trace in that comic.
+  { sed '$d' plan | awk '{ print; print "undo"; print }'; printf 'wait\nwait\n'; } |
     "$PROGRAM" play "$seed" --out dithered.svg > out 2> err
   cmp dithered.svg comic.svg
+
+  # A refused line stops the game there, and leaves the comic as quitting would.
+  sed '3i quit' plan | "$PROGRAM" play "$seed" --out quit.svg > out 2> err
+  status=0
+  sed '3i eat pot' plan | "$PROGRAM" play "$seed" --out refused.svg > out 2> err || status=$?
+  [ "$status" = 1 ] || { echo "seed $seed: exited with $status after a refused line"; exit 1; }
+  expect_text err 'stopped at line 3'
+  cmp refused.svg quit.svg
 done
 
 # A game has no last turn, since whoever has the word can go on eating beside the pot.
