@@ -38,10 +38,10 @@ test "what solve prints wins when it's typed into play" with scenarios {
   })
 }
 
-test "play stops reading at quit, and at the end of the game" with scenarios {
+test "play stops reading at quit, and at a win" with scenarios {
   with_tool(() => {
     expect not run_command("play 3", input: "quit\nsolve\n").stdout.contains("Turn 1:")
-    expect not run_command("play 3", input: "wait\nundo\nsolve\n").stdout.contains("You win!")
+    expect run_command("play 3", input: "solve\nundo\n").stdout.ends_with("You win!\n")
   })
 }
 
@@ -105,6 +105,72 @@ test "at a keyboard, a refused line is explained and the game goes on" with scen
     shown = player.terminal_output()
     expect shown.contains("That isn't a move.") and shown.contains("No street leads from")
     expect shown.contains("You win!") and not shown.contains("stopped")
+  })
+}
+
+const loss_of_3 = "eat L Q, tell B\ntell C\ntell D\n"
+const advice_for_3 = "Rescue was last possible in panel 2. Turn 3 could have been: eat L, tell D\n"
+const offer = "Type undo to take back a turn, or quit.\n"
+
+test "a loss offers undo, and keeps its ending and its mark if it's left" with scenarios {
+  with_tool(() => {
+    result = run_command("play 3", input: loss_of_3 + each("", "quit\nundo\n"))
+    expect result.exit_code == 0 and result.stdout.ends_with("You lose.\n{advice_for_3}{offer}")
+    expect read_file("comic.svg") is some(svg)
+      and svg.contains("no way to the pot.")
+      and svg.contains("Last chance! Next: eat L, tell D")
+  })
+}
+
+test "the last chance can be tried after a loss, and wins the solver's comic" with scenarios {
+  with_tool(() => {
+    _ = run_command("solve 3 --out solved.svg")
+    rescue = "undo\neat L, tell D\neat K, tell J\neat L, tell K\ntell L\ntell pot\n"
+    result = run_command("play 3", input: "{loss_of_3}{rescue}this line is never read\n")
+    expect result.exit_code == 0 and result.stdout.ends_with("You win!\n")
+    expect read_file("comic.svg") == read_file("solved.svg")
+  })
+}
+
+test "after a loss, a hint finds no rescue, map shows the loss, and a move is refused"
+    with scenarios {
+  with_tool(() => {
+    loss = run_command("play 3 --out lost.svg", input: loss_of_3).stdout
+    lost_map = loss.cut_text("Turn 3: Cleo tells Dirk.\n").1 else panic("turn 3 is played")
+    expect run_command("play 3", input: "{loss_of_3}hint\nmap\nwait\nundo\n") == CommandResult {
+      exit_code: 1,
+      stdout: "{loss}Nothing can save the village now. {advice_for_3}{lost_map}The game is over.\n",
+      stderr: "The comic is in comic.svg\nmouthful: stopped at line 6\n",
+    }
+
+    expect read_file("comic.svg") == read_file("lost.svg")
+  })
+}
+
+test "a loss on the first turn is undone to the opening" with scenarios {
+  with_tool(() => {
+    result = run_command("play 3", input: "tell B\nsolve\nundo\nundo\nhint\nquit\nwait\n")
+    advice = "Rescue was last possible in panel 0. Turn 1 could have been: eat L, eat Q, tell B\n"
+    expect result.exit_code == 0
+    expect result.stdout.contains("{advice}{offer}Nothing can save the village now. {advice}")
+    expect result.stdout.ends_with("There's nothing to take back.\nTry: eat L, eat Q, tell B\n")
+  })
+}
+
+test "at a keyboard, a loss is drawn before the next prompt, and undo rubs it out" with scenarios {
+  with_tool(() => {
+    _ = run_command("play 3 --out lost.svg", input: loss_of_3)
+    _ = run_command("play 3 --out before.svg", input: "eat L Q, tell B\ntell C\n")
+    player = scenarios.start_command("play 3", has_terminal: true)
+    player.type_text(loss_of_3)
+    expect scenarios.becomes_true(1s, () => player.terminal_output().ends_with("turn 4> "))
+    expect read_file("comic.svg") == read_file("lost.svg")
+    player.type_text("wait\nundo\n")
+    expect scenarios.becomes_true(1s, () => player.terminal_output().ends_with("turn 3> "))
+    expect player.terminal_output().contains("The game is over.")
+    expect read_file("comic.svg") == read_file("before.svg")
+    player.type_text("quit\n")
+    expect player.wait_for_exit(1s) == 0
   })
 }
 
