@@ -174,9 +174,18 @@ test "at a keyboard, a loss is drawn before the next prompt, and undo rubs it ou
   })
 }
 
-// A line of a piped game. `good` is the solver's next few moves, and another `u8` picks from a
-// list.
-type Line = good(count: u8) | allowed(u8) | any_move(Move) | undo | solve | idle(u8) | garbled(u8)
+// What comes next in a piped game. `good` is the solver's next few moves, `lose` is waiting until
+// the game is lost, and another `u8` picks from a list.
+type Line =
+  | good(count: u8)
+  | lose
+  | allowed(u8)
+  | any_move(Move)
+  | undo
+  | solve
+  | idle(u8)
+  | garbled(u8)
+
 type Lines = List<Line> where it.size <= 12
 type SmallSeed = Int where 0 <= it < 8
 
@@ -195,7 +204,7 @@ fn Script.plain(self) -> model.Model {
   model.after(@place, @history) else panic("the history has only allowed moves")
 }
 
-fn Script.has_ended(self) -> Bool { @is_refused or @plain().is_over() }
+fn Script.has_ended(self) -> Bool { @is_refused or @plain().is_won() }
 
 fn Script.plan(self) -> List<Move> {
   solver.solve(@place, samples.after(@place, @history)) else []
@@ -210,9 +219,10 @@ fn Script.add_move(edit self, move: Move) {
 fn Script.add(edit self, line: Line) {
   match line {
     :good(count) => for move in @plan().first_items(count % 8) { @add_move(move) }
+    :lose => while not @plain().is_over() { @add_move(:wait) }
     :allowed(pick) => {
       choices = @plain().allowed_moves()
-      @add_move(choices[pick % choices.size])
+      @add_move(if choices.is_empty() { :wait } else { choices[pick % choices.size] })
     }
     :any_move(move) => @add_move(move)
     :undo => {
@@ -259,4 +269,31 @@ test "a piped game exits with 0 exactly when no line is refused, and draws the m
       expect result.stderr == "The comic is in comic.svg\n"
     }
   })
+}
+
+test "any loss that's undone leaves the game and the comic as if its turn had never been played"
+    with scenarios {
+  seed = each(0..12)
+  place = builder.build(seed)
+  moves = samples.losing_moves(place, seed)
+
+  // The orders to eat have lines of their own, and still go with the turn.
+  lost = moves.map(move => notation.format(place, [move]))
+  turns = notation.format_turns(place, moves)
+  undone = min(each(1, 2), turns.size)
+  with_tool(() => {
+    expected = pipe(seed, turns[..turns.size - undone] + ["help", "map", "hint", "solve"])
+    comic_without = read_file("comic.svg")
+    undos = List.filled(undone, Text("undo"))
+    result = pipe(seed, lost + ["map", "solve"] + undos + ["help", "map", "hint", "solve"])
+    expect result.exit_code == 0 and result.stdout.count("You lose.") == 2
+    expect result.stdout.count(offer) == 2
+    expect after_help(result) == after_help(expected)
+    expect read_file("comic.svg") == comic_without
+  })
+}
+
+// Returns what was printed after the last `help`.
+fn after_help(result: CommandResult) -> Text {
+  result.stdout.split_text("is porridge.\n").list().last() else panic("a split has a part")
 }
