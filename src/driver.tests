@@ -124,6 +124,8 @@ test "any mix of moves, refused lines and undo leaves the model's panels" (
       expect (answer(edit game, "undo") == "There's nothing to take back.") == history.is_empty()
       _ = history.pop()
       while history.last() is some(:eat(_)) { _ = history.pop() }
+    } else if action is :idle(:gibberish) {
+      expect respond(edit game, "gibberish") is :refuse(_)
     } else if action is :idle(idle) {
       _ = answer(edit game, idle.name)
     } else {
