@@ -14,6 +14,7 @@ None.
 6. After a loss, the marked panel is the last one from which I could still have won.
 7. The same seed and the same moves give the same village and the same comic.
 8. A piped game that exits with 0 had no line refused.
+9. A loss that I undo leaves no trace: the game and the comic are as if I'd never played that turn.
 
 ## Other rules
 - A village has two spoons, and an eater keeps one until they swallow.
@@ -43,8 +44,11 @@ None.
 - At a keyboard, the driver reads on after a refused line. Otherwise it prints the reason, saves the
   comic as after `quit`, and puts `stopped at line N` on standard error. Lines count from 1, blank
   ones too.
-- The driver stops when the game is won or lost, so a loss can't be undone. After `quit`, or at the
-  end of its input, it saves the turns so far, with no ending and no mark.
+- The driver stops at a win, and reads no later lines. After a loss it reads on, and offers `undo`
+  whenever it shows the village. `hint` and `solve` then find no rescue, and a move is refused.
+- Undoing a turn takes back its orders to eat too, even those that had lines of their own.
+- After `quit`, or at the end of its input, the driver saves the turns so far. Only a game that's
+  still lost has an ending and a mark.
 - The comic goes only to a file. It replaces any file of its name, even the one that the moves came
   from.
 - The exit code is 0 for a game that's won, lost or left, 1 if a refused line stops it, the input

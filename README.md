@@ -27,7 +27,7 @@ Each villager has an initial and a chewing time, as in `K2`. Type one turn on a 
 
 **`tell pot`**, from one of its neighbours, wins. You lose if the word is buried, or if no unburied
 route leads from it to the pot. The comic then marks the last panel where rescue was still possible,
-and the turn that you should have played.
+and the turn that you should have played. Type `undo` until you're back there, and try it.
 
 You can also type `hint`, `solve`, `undo`, `map`, `help` and `quit`.
 
@@ -52,7 +52,8 @@ anything is printed or drawn.
 - After any mix of moves, refusals and undo, panel 0 is the opening, and each later panel is what
   one turn's moves make of the panel before.
 - A line's moves are all recorded if the rules allow them, and otherwise nothing changes. Undo takes
-  back this turn's orders, or else the last turn, and nothing more.
+  back this turn's orders, or else the last turn, and nothing more. A turn, even a losing one, adds
+  one panel and changes no other.
 - After a loss in a village that could be won, the solver picks an earlier panel. That panel can be
   won from, and no later one can.
 - Until the game is won, the text for the bubble is the word exactly when its holder can speak.
@@ -75,6 +76,8 @@ and in seeded ones.
 - That the solver's list of moves is a shortest one.
 - Reading what you type, and that the driver passes it on to the game, refused lines and undo too.
 - That a piped game stops at its first refused line, names it, and draws the turns before it.
+- That the driver reads on after a loss, and that undoing it leaves no trace in what's printed or
+  drawn.
 - The text map and the comic. Tests read seeded games back from both: the streets, chewing times,
   buried houses, full mouths, free spoons and who has the word.
 - That the close-up shows villagers as the game left them.

@@ -174,7 +174,10 @@ test "after any loss, typing the banner in place of the next turn saves the game
   expect mark.is_framed and shows_whole_village(sheet.insets[mark.panel])
   readback.expect_clear_of_banner(sheet, sheet.insets[mark.panel])
   readback.expect_legible(sheet.insets[mark.panel].picture)
-  expect reply.ends_with("in panel {mark.panel}. Turn {mark.panel + 1} could have been: {advice}")
+  expect reply.lines().last_items(2) == [
+    "Rescue was last possible in panel {mark.panel}. Turn {mark.panel + 1} could have been: {advice}",
+    "Type undo to take back a turn, or quit.",
+  ]
 
   mended = lines[..mark.panel] + [advice]
   expect typed(place, mended).0.turn() == mark.panel + 2

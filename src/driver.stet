@@ -64,7 +64,7 @@ fn scene(game: Game) -> Text {
   drawing = "\n{board.draw(game.village, game.position())}\n\n"
   ending = story.ending(game) else return drawing + board.summary(game.village, game.position())
   if game.position().is_lost() {
-    "{drawing}{ending} You lose.\n{last_chance(game)}"
+    "{drawing}{ending} You lose.\n{last_chance(game)}\nType undo to take back a turn, or quit."
   } else {
     "{drawing}{ending} You win!"
   }

@@ -48,6 +48,7 @@ test "a loss names the last panel with a rescue" {
   expect answer(edit game, "wait").ends_with("""
     The porridge swallows Cleo, word and all. You lose.
     Rescue was last possible in panel 2. Turn 3 could have been: tell pot
+    Type undo to take back a turn, or quit.
     """)
 }
 
@@ -119,7 +120,7 @@ test "any mix of moves, refused lines and undo leaves the model's panels" (
   for action in actions {
     plain = model.after(place, history) else panic("the history has only allowed moves")
 
-    // main would stop at the end of a game. Undoing it here lets the other actions be tried.
+    // No move follows the end of a game. Undoing it here lets the other actions be tried.
     if action is :undo or game.is_over() {
       expect (answer(edit game, "undo") == "There's nothing to take back.") == history.is_empty()
       _ = history.pop()

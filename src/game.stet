@@ -63,6 +63,13 @@ pub fn Game.make(edit self, moves: [Move]) {
     @village == old @village and @history() == old @history() + moves
   }
 
+  // One turn adds just one panel, which is what undo takes away.
+  claim if succeeds and is_one_turn(moves) {
+    @current.moves.is_empty()
+      and @panels.size == old @panels.size + 1
+      and @panels[..old @panels.size] == old @panels
+  }
+
   var current = @current, finished = List<Panel>()
   for at, move in moves {
     invariant played(@village, @position(), moves[..at]) == current.position
@@ -70,6 +77,7 @@ pub fn Game.make(edit self, moves: [Move]) {
     invariant follows(@village, finished.last() else @panels[@panels.size - 1], current)
     invariant are_orders(current.moves)
     invariant moves_in(finished) + current.moves == @current.moves + moves[..at]
+    invariant if is_one_turn(moves) { finished.size == Int(at == moves.size) }
 
     proof refusal_is_final(@village, @position(), moves, at + 1)
     current.position = rules.step(@village, current.position, move)

@@ -27,7 +27,7 @@ fn play(seed: Int, out: Path) -> Session {
   var game = Game.new(builder.build(seed)), input = io.stdin(), line_number = 0
   is_keyboard = Terminal.is_terminal(:input)
   Console.print(driver.greeting(game))
-  while not game.is_over() {
+  while game.position().outcome is not :won {
     // Someone at a keyboard can keep the comic open, and use it as their board.
     if is_keyboard {
       io.save(out, comic.draw(game, seed))

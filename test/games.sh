@@ -19,16 +19,21 @@ for seed in $(seq 1 20) -9223372036854775808 9223372036854775807; do
   expect_svg comic.svg
 
   # Keeping quiet at the last moment loses, and that moment is the one that's marked.
-  { sed '$d' plan; printf 'wait\nwait\n'; } | "$PROGRAM" play "$seed" > out 2> err
+  { sed '$d' plan; echo wait; } | "$PROGRAM" play "$seed" > out 2> err
   expect_text out 'You lose.'
   expect_text out "Rescue was last possible in panel $(($(wc -l < plan) - 1))."
   expect_text comic.svg 'Last chance! Next: tell pot'
   expect_svg comic.svg
 
   # Turns that are undone and played again leave no trace in that comic.
-  { sed '$d' plan | awk '{ print; print "undo"; print }'; printf 'wait\nwait\n'; } |
+  { sed '$d' plan | awk '{ print; print "undo"; print }'; echo wait; } |
     "$PROGRAM" play "$seed" --out dithered.svg > out 2> err
   cmp dithered.svg comic.svg
+
+  # Nor does the loss, once it's undone.
+  { sed '$d' plan; printf 'wait\nundo\ntell pot\n'; } |
+    "$PROGRAM" play "$seed" --out rescued.svg > out 2> err
+  cmp rescued.svg solved.svg
 
   # A refused line stops the game there, and leaves the comic as quitting would.
   sed '3i quit' plan | "$PROGRAM" play "$seed" --out quit.svg > out 2> err
