@@ -282,3 +282,19 @@ test "the title can be read, however long the seed is" {
   seed = each(0, Int.min_value(), Int.max_value())
   readback.expect_legible_page(svg.parse(draw(Game.new(lane()), seed)))
 }
+
+fn solved_panel(seed: Int, number: Size) -> svg.Picture {
+  place = builder.build(seed)
+  svg.parse(draw(game_of(place, samples.winning_moves(place)), seed)).insets[number].picture
+}
+
+test "a gulp doesn't cover the head of the arrow that comes up to the swallower" {
+  picture = solved_panel(1, 6)
+  expect readback.gulps(picture).size == 2
+  expect readback.arrow(picture) is some(arrow) and arrow.shows_head(picture)
+}
+
+test "the bubble doesn't cover the gulp of the villager above it" {
+  picture = solved_panel(58, 5)
+  expect readback.gulps(picture) is [gulp] and readback.shows_whole(picture, gulp)
+}

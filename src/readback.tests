@@ -188,6 +188,33 @@ pub fn expect_clear_of_banner(page: Page, inset: Inset) {
   }
 }
 
+// `head` is a grid of points over the arrow's head, out to its tip and its barbs.
+pub data Arrow { layer: Size, tail: Point, tip: Point, head: List<Point> }
+
+// The arrow is the only red shape with seven sides, each of which has a point at its middle.
+pub fn arrow(picture: Picture) -> Arrow? {
+  layer = try picture.shapes.find_where(shape => shape.fill == :red and shape.points.size == 15)
+  outline = picture.shapes[layer].points
+  (left, tip, right) = (outline[4], outline[6], outline[8])
+  head = List.filled_by(49, i => left.mix(right, F64(i % 7) / 6).mix(tip, F64(i / 7) / 6))
+  Arrow { layer, tail: outline[0].mix(outline[12], 0.5), tip, head }
+}
+
+pub fn Arrow.shows_head(self, picture: Picture) -> Bool {
+  not @head.any(point => picture.hides(@layer, point))
+}
+
+pub fn gulps(picture: Picture) -> List<Label> {
+  picture.labels.filter(label => label.text == "Gulp")
+}
+
+pub fn shows_whole(picture: Picture, gulp: Label) -> Bool {
+  gulp.points().all(point => {
+    not picture.shapes[gulp.layer..].any(shape => shape.inks(point))
+      and not picture.labels.any(other => other != gulp and other.inks(point))
+  })
+}
+
 // `circled` has the corners' letters, in order. The pot goes by the letter of its corner.
 pub data Mark { panel: Int, banner: Text, circled: Text, is_framed: Bool = true }
 

@@ -6,8 +6,8 @@ import ./pen { Ink, Point, xy }
 // `reach` is half the width of its line.
 pub data Shape { points: List<Point>, fill: Ink, stroke: Ink, reach: F64, low: Point, high: Point }
 
-// `layer` is the number of shapes that were drawn before it.
-pub data Label { text: Text, at: Point, size: Point, layer: Size }
+// `layer` is the number of shapes that were drawn before it, and `along` is the way that it runs.
+pub data Label { text: Text, at: Point, size: Point, along: Point, layer: Size }
 
 pub data Picture { shapes: List<Shape> = [], labels: List<Label> = [] }
 
@@ -49,6 +49,18 @@ pub fn Shape.strikes(self, point: Point) -> Bool {
   false
 }
 
+// Returns whether the shape puts any ink on a point.
+pub fn Shape.inks(self, point: Point) -> Bool {
+  gap = (@low - point).max(point - @high)
+  max(gap.x, gap.y) <= @reach and (@covers(point) or @strikes(point))
+}
+
+// Returns whether any fill, line or lettering that comes after a shape lies on a point.
+pub fn Picture.hides(self, layer: Size, point: Point) -> Bool {
+  @shapes[(layer + 1)..].any(shape => shape.inks(point))
+    or @labels.any(label => label.layer > layer and label.inks(point))
+}
+
 // Returns the colour on top at a point, leaving out lines and lettering.
 pub fn Picture.fill_at(self, point: Point) -> Ink {
   @shapes.last_where(shape => shape.covers(point))?.fill else :clear
@@ -82,6 +94,22 @@ pub fn Picture.is_legible(self, label: Label) -> Bool {
 
 pub fn Label.has(self, point: Point) -> Bool {
   Area { low: @at - @size.scale(0.5), size: @size }.has(point)
+}
+
+// The strokes of the letters, and their halo, stand out by a fifth of their height.
+fn Label.inked_size(self) -> Point { @size + xy(0.4, 0.4).scale(@size.y) }
+
+pub fn Label.inks(self, point: Point) -> Bool {
+  offset = point - @at
+  half = @inked_size().scale(0.5)
+  offset.dot(@along).abs() < half.x and offset.cross(@along).abs() < half.y
+}
+
+// Returns a grid of points over the whole of a label, out to its edges.
+pub fn Label.points(self) -> List<Point> {
+  List.filled_by(65, i => {
+    @at + @inked_size().times(xy(F64(i / 5 - 6) / 12, F64(i % 5 - 2) / 4)).rotate(@along)
+  })
 }
 
 fn Label.overlaps(self, other: Label) -> Bool {
@@ -160,7 +188,8 @@ pub fn picture_of(drawing: Str) -> Picture {
 fn Picture.add(edit self, tag: Str, here: Transform) {
   if attribute(tag, "aria-label") is some(text) {
     size = xy(0, 20 * here.axis.length())
-    @labels.push(Label { text, at: here.origin, size, layer: @shapes.size })
+    along = here.axis.normalize_or_zero()
+    @labels.push(Label { text, at: here.origin, size, along, layer: @shapes.size })
   } else if tag.starts_with("path") and attribute(tag, "fill") is none {
     // This is a letter. A label is centred, so its first letter gives its width.
     edit label = @labels[@labels.size - 1]
