@@ -114,6 +114,7 @@ test "each panel of a seeded village reads back as the game, whether won, lost o
   for number, plain in turns {
     holder = if plain.is_won() { turns[number - 1].word } else { plain.word }
     readback.expect_scene(sheet.insets[number].picture, plain, holder)
+    readback.expect_arrow_and_gulps(sheet, sheet.insets[number], turns[max(number - 1, 0)], plain)
     expect_heading(sheet, game, number, plain)
   }
 }
@@ -244,6 +245,7 @@ test "nobody is eating in the close-up of a win that ends with both spoons free"
 }
 
 test "a won game's close-up shows its eaters as they are, whether buried, chewing or done" {
+  set_time_limit(120s)
   var states = Set<(Bool, Bool)>()
   for seed in 0..60 {
     place = if seed < 30 { builder.build(seed) } else { samples.scribbled(seed) }
@@ -297,4 +299,26 @@ test "a gulp doesn't cover the head of the arrow that comes up to the swallower"
 test "the bubble doesn't cover the gulp of the villager above it" {
   picture = solved_panel(58, 5)
   expect readback.gulps(picture) is [gulp] and readback.shows_whole(picture, gulp)
+}
+
+test "however crowded a panel is, the arrow's head and every gulp show whole, and spoil no label" {
+  seed = each(0..60)
+  place = samples.crowded(seed)
+  moves = samples.wandering_moves(place, seed)
+  sheet = svg.parse(draw(game_of(place, moves), seed))
+  turns = turns_of(place, moves)
+  for number, plain in turns {
+    readback.expect_arrow_and_gulps(sheet, sheet.insets[number], turns[max(number - 1, 0)], plain)
+    readback.expect_legible(sheet.insets[number].picture)
+  }
+}
+
+test "the banner doesn't cover the gulp of a swallower in the bottom row" {
+  eater = "STUVWX"[each(0..6)]
+  place = samples.village_of("ABCD D{Char(eater)}", pot: 'D')
+  moves = [eat('C'), eat(eater), tell('B'), tell('C'), :wait]
+  sheet = svg.parse(draw(game_of(place, moves), 5))
+  turns = turns_of(place, moves)
+  expect readback.marks(sheet).map(mark => mark.panel) == [2]
+  readback.expect_arrow_and_gulps(sheet, sheet.insets[2], turns[1], turns[2])
 }

@@ -201,7 +201,7 @@ pub fn arrow(picture: Picture) -> Arrow? {
 }
 
 pub fn Arrow.shows_head(self, picture: Picture) -> Bool {
-  not @head.any(point => picture.hides(@layer, point))
+  not @head.any(point => picture.hides(@layer + 1, point))
 }
 
 pub fn gulps(picture: Picture) -> List<Label> {
@@ -213,6 +213,35 @@ pub fn shows_whole(picture: Picture, gulp: Label) -> Bool {
     not picture.shapes[gulp.layer..].any(shape => shape.inks(point))
       and not picture.labels.any(other => other != gulp and other.inks(point))
   })
+}
+
+// The arrow shows where the word went, and a gulp shows who swallowed. Nothing in the picture or on
+// the page covers the arrow's head or a gulp, and the panel's edge cuts off neither.
+pub fn expect_arrow_and_gulps(page: Page, inset: Inset, before: Model, game: Model) {
+  picture = inset.picture
+  var needed = List<Point>()
+  expect (arrow(picture) is none) == (game.word == before.word)
+  if arrow(picture) is some(found) {
+    (from, to) = (spot(before.word), spot(game.word))
+    expect (found.tip - found.tail).dot((to - from).normalize_or_zero()) > 35
+    expect (found.tip.mix(found.tail, 0.5) - from.mix(to, 0.5)).length() < 25
+    expect found.shows_head(picture)
+    needed += found.head
+  }
+
+  swallowers = corners.filter(corner => before.is_full(corner) and not game.is_full(corner))
+  expect gulps(picture).map(gulp => corner_near(gulp.at)) == swallowers
+  for gulp in gulps(picture) {
+    expect shows_whole(picture, gulp) and gulp.size.y >= 14
+
+    // It's well nearer to the middle of its own house than to any other.
+    distances = corners.map(corner => (spot(corner) - xy(0, 15) - gulp.at).length()).sorted()
+    expect distances[0] < 85 and distances[0] < 0.85 * distances[1]
+    needed += gulp.points()
+  }
+
+  expect needed.all(point => inset.view.has(point))
+  expect not needed.any(point => page.picture.hides(0, inset.on_page(point)))
 }
 
 // `circled` has the corners' letters, in order. The pot goes by the letter of its corner.

@@ -59,6 +59,52 @@ pub fn scribbled(seed: Int) -> Village {
   Village { neighbours: village.neighbours_along(streets), chewing_times, pot: 7, old_woman: 0 }
 }
 
+// Returns a village that's laid out as a seeded one is, but with many more diagonal streets, and
+// with the old woman anywhere. Its comics are as crowded as any can be.
+pub fn crowded(seed: Int) -> Village {
+  var rng = random.new(seed), streets = List<Street>()
+  for from in 0..corner_count {
+    if from % 6 < 5 and rng.chance(0.8) { streets.push(Street { from, to: from + 1 }) }
+    if from < 18 and rng.chance(0.8) { streets.push(Street { from, to: from + 6 }) }
+    if from % 6 == 5 or from >= 18 or rng.chance(0.25) { continue }
+    streets.push(
+      if rng.chance(0.5) { Street { from, to: from + 7 } } else { Street { from: from + 1, to: from + 6 } }
+    )
+  }
+
+  var chewing_times: [ChewingTime; corner_count] = [2; corner_count]
+  for edit time in chewing_times { time = if rng.chance(0.6) { 2 } else { ChewingTime(rng.between(3, 4)) } }
+  neighbours = village.neighbours_along(streets)
+  pot = village.corner_at(rng.between(4, 5), rng.between(1, 2))
+  loop {
+    old_woman = rng.below(corner_count)
+    if old_woman != pot and not neighbours[old_woman].has(pot) {
+      return Village { neighbours, chewing_times, pot, old_woman }
+    }
+  }
+}
+
+// Plays up to eight turns at random, but gives up a game that can be won only now and then.
+pub fn wandering_moves(village: Village, seed: Int) -> List<Move> {
+  var rng = random.new(seed), moves = List<Move>(), position = rules.opening(village)
+  while position.outcome is :playing and moves.count(move => move is not :eat(_)) < 8 {
+    var choices = model.all_moves().filter_map(move => {
+      next = rules.step(village, position, move) catch _ { return none }
+      (move, next)
+    })
+
+    rng.shuffle(edit choices)
+    is_careful = rng.chance(0.95)
+    (move, next) = choices.first_where(((_, next)) => {
+      is_careful and solver.solve(village, next) is not none
+    }) else choices[0]
+    moves.push(move)
+    position = next
+  }
+
+  moves
+}
+
 pub fn winning_moves(village: Village) -> List<Move> {
   solver.solve(village, rules.opening(village)) else panic("the village can be won")
 }

@@ -55,10 +55,10 @@ pub fn Shape.inks(self, point: Point) -> Bool {
   max(gap.x, gap.y) <= @reach and (@covers(point) or @strikes(point))
 }
 
-// Returns whether any fill, line or lettering that comes after a shape lies on a point.
+// Returns whether any fill, line or lettering from a layer up lies on a point.
 pub fn Picture.hides(self, layer: Size, point: Point) -> Bool {
-  @shapes[(layer + 1)..].any(shape => shape.inks(point))
-    or @labels.any(label => label.layer > layer and label.inks(point))
+  @shapes[layer..].any(shape => shape.inks(point))
+    or @labels.any(label => label.layer >= layer and label.inks(point))
 }
 
 // Returns the colour on top at a point, leaving out lines and lettering.
