@@ -15,6 +15,7 @@ None.
 7. The same seed and the same moves give the same village and the same comic.
 8. A piped game that exits with 0 had no line refused.
 9. A loss that I undo leaves no trace: the game and the comic are as if I'd never played that turn.
+10. Nothing in the comic covers the arrow's head or a "Gulp".
 
 ## Other rules
 - A village has two spoons, and an eater keeps one until they swallow.
@@ -34,7 +35,10 @@ None.
 - The last chance has a red frame, a banner with the next turn of a win, and a circle around each
   corner that the banner names.
 - The bubble hides no street, roof label or chewing badge. It changes sides or shrinks to clear a
-  diagonal street, and a badge moves to the other cheek to clear the bubble.
+  diagonal street or the arrow, and a badge moves along the cheeks to clear them both.
+- The red arrow lies on top of whatever it passes, such as a listener's cheeks.
+- A "Gulp" goes under the chin of whoever swallowed. If there's no room, it shrinks, and moves to a
+  corner of their wall or beside their roof. A panel that closes in keeps them in sight.
 - The text map leaves out a street once both of its ends are buried.
 - A villager is typed by their initial or their name, and "Old Agnes" and "the pot" are names too.
 - Orders to eat may come on lines of their own, and the comic shows them once their turn has ended.

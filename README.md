@@ -83,6 +83,8 @@ and in seeded ones.
 - That the close-up shows villagers as the game left them.
 - That the bubble hides no street, and no shape, line or lettering spoils a roof's label, a chewing
   badge, the bubble or a caption.
+- That the arrow goes the way the word went, that each "Gulp" is beside whoever swallowed, and that
+  nothing covers or cuts off the arrow's head or a "Gulp".
 - That a street between two standing houses shows in the comic, unless both are chewing. Then their
   cheeks can hide it, as porridge can hide any other. The text map shows a street until both of its
   ends are buried.

@@ -68,12 +68,19 @@ pub fn crowded(seed: Int) -> Village {
     if from < 18 and rng.chance(0.8) { streets.push(Street { from, to: from + 6 }) }
     if from % 6 == 5 or from >= 18 or rng.chance(0.25) { continue }
     streets.push(
-      if rng.chance(0.5) { Street { from, to: from + 7 } } else { Street { from: from + 1, to: from + 6 } }
+      if rng.chance(0.5) {
+        Street { from, to: from + 7 }
+      } else {
+        Street { from: from + 1, to: from + 6 }
+      }
     )
   }
 
   var chewing_times: [ChewingTime; corner_count] = [2; corner_count]
-  for edit time in chewing_times { time = if rng.chance(0.6) { 2 } else { ChewingTime(rng.between(3, 4)) } }
+  for edit time in chewing_times {
+    time = if rng.chance(0.6) { 2 } else { ChewingTime(rng.between(3, 4)) }
+  }
+
   neighbours = village.neighbours_along(streets)
   pot = village.corner_at(rng.between(4, 5), rng.between(1, 2))
   loop {
@@ -98,6 +105,7 @@ pub fn wandering_moves(village: Village, seed: Int) -> List<Move> {
     (move, next) = choices.first_where(((_, next)) => {
       is_careful and solver.solve(village, next) is not none
     }) else choices[0]
+
     moves.push(move)
     position = next
   }

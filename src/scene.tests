@@ -74,30 +74,41 @@ test "the bubble stays in the scene and hides no street, whoever speaks and what
   place = lattice([each(Slope.all), each(Slope.all)])
   for speaker in 0..24 {
     for words in ["Stop!", "Mmph!", "Blub!", "Stop?"] {
-      var pen = Pen.new(speaker, shake: 3)
-      draw_bubble(edit pen, speaker, bubble_for(place, speaker, is_sunk: words == "Blub!"), words)
-      picture = svg.picture_of(pen.finish().text())
-      readback.expect_bubble(picture, speaker, Model.new(place).streets())
-      frame = svg.Area { low: xy(0, 0), size }
-      expect picture.shapes.all(shape => frame.has(shape.low) and frame.has(shape.high))
+      for bubble in bubble_choices(place, speaker, is_sunk: words == "Blub!") {
+        var pen = Pen.new(speaker, shake: 3)
+        draw_bubble(edit pen, speaker, bubble, words)
+        picture = svg.picture_of(pen.finish().text())
+        readback.expect_bubble(picture, speaker, Model.new(place).streets())
+        frame = svg.Area { low: xy(0, 0), size }
+        expect picture.shapes.all(shape => frame.has(shape.low) and frame.has(shape.high))
+      }
     }
   }
 }
 
 test "roofs, badges and the bubble can be read, whoever chews and whoever is circled" {
-  // The pot is next door to everyone, so that anyone may eat.
-  eater = each(1..23)
-  streets =
-    List.filled_by(22, i => Street { from: i + 1, to: 23 }) + [Street { from: 0, to: eater }]
-  place = Village { ..lane(), neighbours: village.neighbours_along(streets), pot: 23 }
+  slopes: [Slope; 2] = each([:missing, :missing], [:rising, :falling], [:falling, :rising])
+  var place = Village { ..lattice(slopes), pot: 23 }
+
+  // The word comes from any side. The pot is next door to everyone else, so that anyone may eat.
+  eater = each(0..23)
+  place.old_woman =
+    each(place.neighbours[eater].filter(from => from != 23 and not place.has_street(from, 23)))
+  for corner in readback.corners {
+    if corner != place.old_woman { place.neighbours[corner].push_unique(23) }
+  }
+
   game = game_of(place, [:eat(eater), :tell(eater)])
   readback.expect_legible(svg.picture_of(draw(game, 1, readback.corners).text()))
 }
 
 test "the bubble clears the roof of whoever is buried with the word, however it tilts" {
   (holder, waits) = (each(1..22), each(0..4))
-  streets = [(0, 22), (22, 23), (0, holder), (holder, 23)].map(((from, to)) => Street { from, to })
-  place = Village { ..lane(), neighbours: village.neighbours_along(streets), pot: 23 }
+  old_woman = lattice([:rising, :falling]).neighbours[holder][0]
+  streets = [(old_woman, 22), (22, 23), (old_woman, holder), (holder, 23)].map(
+    ((from, to)) => Street { from, to }
+  )
+  place = Village { ..lane(), neighbours: village.neighbours_along(streets), pot: 23, old_woman }
 
   // Each panel shakes the pen its own way, so the pot's neighbours put the end off for a while.
   var moves = List<Move>()
