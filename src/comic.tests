@@ -322,3 +322,7 @@ test "the banner doesn't cover the gulp of a swallower in the bottom row" {
   expect readback.marks(sheet).map(mark => mark.panel) == [2]
   readback.expect_arrow_and_gulps(sheet, sheet.insets[2], turns[1], turns[2])
 }
+
+test "the street from Klara to the pot shows when she can win by it" {
+  expect readback.street_from_pot(solved_panel(1, 8), builder.build(1).pot, samples.at('K')) > 50
+}

@@ -244,6 +244,17 @@ pub fn expect_arrow_and_gulps(page: Page, inset: Inset, before: Model, game: Mod
   expect not needed.any(point => page.picture.hides(0, inset.on_page(point)))
 }
 
+// Returns how much of the way from the pot to a corner shows as bare street, with nothing over it.
+pub fn street_from_pot(picture: Picture, pot: Corner, corner: Corner) -> F64 {
+  in_sight = points_along(pot, corner).count(point => {
+    picture.shapes.find_last_where(shape => shape.fill == :paper and shape.covers(point))
+        is some(layer)
+      and not picture.hides(layer + 1, point)
+  })
+
+  (spot(corner) - spot(pot)).length() * F64(in_sight) / 60
+}
+
 // `circled` has the corners' letters, in order. The pot goes by the letter of its corner.
 pub data Mark { panel: Int, banner: Text, circled: Text, is_framed: Bool = true }
 
