@@ -301,7 +301,7 @@ test "the bubble doesn't cover the gulp of the villager above it" {
   expect readback.gulps(picture) is [gulp] and readback.shows_whole(picture, gulp)
 }
 
-test "however crowded a panel is, the arrow's head and every gulp show whole, and spoil no label" {
+test "however crowded a panel is, it shows the arrow, the gulps, the labels and the ways to the pot" {
   seed = each(0..60)
   place = samples.crowded(seed)
   moves = samples.wandering_moves(place, seed)
@@ -310,6 +310,7 @@ test "however crowded a panel is, the arrow's head and every gulp show whole, an
   for number, plain in turns {
     readback.expect_arrow_and_gulps(sheet, sheet.insets[number], turns[max(number - 1, 0)], plain)
     readback.expect_legible(sheet.insets[number].picture)
+    readback.expect_ways_to_pot(sheet.insets[number].picture, plain, turns[max(number - 1, 0)].word)
   }
 }
 

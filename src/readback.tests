@@ -101,6 +101,7 @@ pub fn expect_scene(picture: Picture, game: Model, holder: Int) {
   }
 
   expect_nothing_hidden(picture, game)
+  expect_ways_to_pot(picture, game, holder)
   expect_bubble(picture, holder, game.streets())
   expect_speech(picture, game, holder)
   expect full_mouths(picture) == corners.count(corner => game.is_full(corner))
@@ -247,12 +248,30 @@ pub fn expect_arrow_and_gulps(page: Page, inset: Inset, before: Model, game: Mod
 // Returns how much of the way from the pot to a corner shows as bare street, with nothing over it.
 pub fn street_from_pot(picture: Picture, pot: Corner, corner: Corner) -> F64 {
   in_sight = points_along(pot, corner).count(point => {
-    picture.shapes.find_last_where(shape => shape.fill == :paper and shape.covers(point))
-        is some(layer)
-      and not picture.hides(layer + 1, point)
+    layer = picture.shapes.find_last_where(shape => {
+      shape.fill == :paper and shape.covers(point) and shape.covers(spot(pot))
+    })
+
+    layer is some(street) and not picture.hides(street + 1, point)
   })
 
   (spot(corner) - spot(pot)).length() * F64(in_sight) / 60
+}
+
+// A street shows from the pot to each neighbour who is standing and isn't chewing, and to nobody
+// else. On the winning turn, the arrow stands for the street that it's on.
+pub fn expect_ways_to_pot(picture: Picture, game: Model, holder: Int) {
+  pot = game.village.pot
+  for corner in corners {
+    if corner == pot or (spot(corner) - spot(pot)).length() > 250 { continue }
+    if game.is_won() and corner == holder { continue }
+    in_sight = street_from_pot(picture, pot, corner)
+    if game.village.has_street(pot, corner) and not game.flooded.has(corner) and not game.is_full(corner) {
+      expect in_sight >= 20
+    } else {
+      expect in_sight == 0
+    }
+  }
 }
 
 // `circled` has the corners' letters, in order. The pot goes by the letter of its corner.
