@@ -39,6 +39,8 @@ None.
 - The red arrow lies on top of whatever it passes, such as a listener's cheeks.
 - A "Gulp" goes under the chin of whoever swallowed. If there's no room, it shrinks, and moves to a
   corner of their wall or beside their roof. A panel that closes in keeps them in sight.
+- The comic lays a street over the porridge from the pot to each neighbour who is standing and isn't
+  chewing, and to nobody else. A red circle may cross it. Cheeks may hide any other street.
 - The text map leaves out a street once both of its ends are buried.
 - A villager is typed by their initial or their name, and "Old Agnes" and "the pot" are names too.
 - Orders to eat may come on lines of their own, and the comic shows them once their turn has ended.

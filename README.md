@@ -86,8 +86,9 @@ and in seeded ones.
 - That the arrow goes the way the word went, that each "Gulp" is beside whoever swallowed, and that
   nothing covers or cuts off the arrow's head or a "Gulp".
 - That a street between two standing houses shows in the comic, unless both are chewing. Then their
-  cheeks can hide it, as porridge can hide any other. The text map shows a street until both of its
-  ends are buried.
+  cheeks can hide it. A street from the pot shows through the porridge just when its villager is
+  standing and isn't chewing, and porridge can hide any other. The text map shows a street until
+  both of its ends are buried.
 - The red mark: that it's on the solver's panel and no other, that typing its advice saves the game,
   and that it circles just those whom the advice names.
 - That the same seed and moves give the same comic.

@@ -96,9 +96,10 @@ fn shows_whole_village(inset: Inset) -> Bool {
 }
 
 test "each panel of a seeded village reads back as the game, whether won, lost or left" {
-  // In 11 the bubble lies over a gulp, and in 25 it points at a sunken roof. In 31 red-haired Veit
-  // gets the close-up, and in 76 a lump of porridge comes near a dry house.
-  seed = each(0, 1, 2, 3, 4, 5, 6, 7, 8, 9, 11, 25, 31, 76)
+  // In 11 the bubble comes near a gulp, and in 25 it points at a sunken roof. In 31 red-haired Veit
+  // gets the close-up, and in 76 a lump of porridge comes near a dry house. In 104 a red circle
+  // crosses a short street to the pot, and in 623 a badge lies between the arrow and the bubble.
+  seed = each(0, 1, 2, 3, 4, 5, 6, 7, 8, 9, 11, 25, 31, 76, 104, 623)
   place = builder.build(seed)
   plan = samples.winning_moves(place)
   moves = each(plan, samples.losing_moves(place, seed), copy plan[..plan.size - 3])
@@ -308,9 +309,9 @@ test "however crowded a panel is, it shows the arrow, the gulps, the labels and 
   sheet = svg.parse(draw(game_of(place, moves), seed))
   turns = turns_of(place, moves)
   for number, plain in turns {
+    holder = if plain.is_won() { turns[number - 1].word } else { plain.word }
     readback.expect_arrow_and_gulps(sheet, sheet.insets[number], turns[max(number - 1, 0)], plain)
-    readback.expect_legible(sheet.insets[number].picture)
-    readback.expect_ways_to_pot(sheet.insets[number].picture, plain, turns[max(number - 1, 0)].word)
+    readback.expect_scene(sheet.insets[number].picture, plain, holder)
   }
 }
 

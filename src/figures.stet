@@ -220,7 +220,11 @@ fn draw_boiling(edit pen: Pen) {
   ]
   for i in 0..5 {
     froth.push(ring(xy(F64(i - 2) * 48, F64((i - 2).abs()) * 22 - 160), xy(46, 52), 6))
-    froth.push(ring(polar(255, pi * (1.22 + 0.14 * F64(i))), xy(13, 17), 5))
+
+    // No drop flies straight up, where it would hide the street to the house above.
+    if i != 2 {
+      froth.push(ring(polar(255, pi * (1.22 + 0.14 * F64(i))), xy(13, 17), 5))
+    }
   }
 
   pen.puddle(froth, :butter, outline)

@@ -260,13 +260,15 @@ pub fn street_from_pot(picture: Picture, pot: Corner, corner: Corner) -> F64 {
 
 // A street shows from the pot to each neighbour who is standing and isn't chewing, and to nobody
 // else. On the winning turn, the arrow stands for the street that it's on.
-pub fn expect_ways_to_pot(picture: Picture, game: Model, holder: Int) {
+fn expect_ways_to_pot(picture: Picture, game: Model, holder: Int) {
   pot = game.village.pot
   for corner in corners {
     if corner == pot or (spot(corner) - spot(pot)).length() > 250 { continue }
     if game.is_won() and corner == holder { continue }
     in_sight = street_from_pot(picture, pot, corner)
-    if game.village.has_street(pot, corner) and not game.flooded.has(corner) and not game.is_full(corner) {
+    if game.village.has_street(pot, corner)
+        and not game.flooded.has(corner)
+        and not game.is_full(corner) {
       expect in_sight >= 20
     } else {
       expect in_sight == 0

@@ -5,7 +5,7 @@ pub data Disc { centre: Point, radius: F64 }
 
 // Returns a row of discs that covers a straight band with round ends.
 pub fn band(from: Point, to: Point, radius: F64) -> List<Disc> {
-  steps = 8
+  steps = 12
   List.filled_by(steps + 1, i => Disc { centre: from.mix(to, F64(i) / F64(steps)), radius })
 }
 

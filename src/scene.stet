@@ -33,10 +33,16 @@ pub fn draw(game: Game, number: Size, circled: [Corner]) -> Html {
   arrow = arrow_for(before.word, position.word)
   var pen = Pen.new(number, shake: 3)
   pen.scribble(size, :grass)
-  draw_streets(edit pen, village)
+
+  // Whoever could tell the pot has their street laid over the porridge.
+  ways = village.neighbours[village.pot]
+    .filter(corner => position.houses[corner].can_speak())
+    .map(corner => Street { from: min(corner, village.pot), to: max(corner, village.pot) })
+  draw_streets(edit pen, streets_of(village).filter(street => not ways.has(street)))
   draw_porridge(edit pen, village, position)
+  draw_streets(edit pen, ways)
   pot = figures.pot(number, is_cooking: position.outcome is not :won)
-  pen.place(pot, spot(village.pot), 0.33)
+  pen.place(pot, spot(village.pot), 0.29)
   for corner in 0..corner_count {
     if corner == village.pot { continue }
     has_spoken = corner == before.word and corner != position.word
@@ -51,6 +57,7 @@ pub fn draw(game: Game, number: Size, circled: [Corner]) -> Html {
   // These go over the circles, which pass through the same place. Each finds room among those
   // that have their places already.
   var taken = arrow?.discs() else []
+  for way in ways { taken += room.band(spot(way.from), spot(way.to), 12) }
   choices = bubble_choices(village, speaker, is_sunk: position.houses[speaker].is_buried)
   bubble = room.best(choices, taken, choice => choice.balloon())
   taken += bubble.balloon() + bubble.tail()
@@ -75,15 +82,19 @@ fn swallowers(before: Position, position: Position) -> List<Corner> {
   })
 }
 
-fn draw_streets(edit pen: Pen, village: Village) {
-  var streets = List<List<Point>>()
+fn streets_of(village: Village) -> List<Street> {
+  var streets = List<Street>()
   for from, neighbours in village.neighbours {
     for to in neighbours {
-      if from < to { streets.push(strip(spot(from), spot(to), 12)) }
+      if from < to { streets.push(Street { from, to }) }
     }
   }
 
-  pen.puddle(streets, :paper, 4)
+  streets
+}
+
+fn draw_streets(edit pen: Pen, streets: [Street]) {
+  pen.puddle(streets.map(street => strip(spot(street.from), spot(street.to), 12)), :paper, 4)
 }
 
 // Returns the outline of a straight band with round ends.
@@ -237,7 +248,7 @@ fn draw_badge(edit pen: Pen, corner: Corner, turns: u8, edit taken: List<Disc>) 
 
 // The pot and bulging cheeks reach out to where a neighbour's gulp would seem to be theirs.
 fn large_figures(village: Village, position: Position) -> List<Disc> {
-  var discs: List<Disc> = [Disc { centre: spot(village.pot) + xy(0, -12), radius: 72 }]
+  var discs: List<Disc> = [Disc { centre: spot(village.pot) + xy(0, -10), radius: 64 }]
   for corner, house in position.houses {
     if house.is_chewing() {
       discs += room.band(spot(corner) + xy(-40, 25), spot(corner) + xy(40, 25), 40)
