@@ -27,17 +27,9 @@ pub fn draw(game: Game, number: Size, circled: [Corner]) -> Html {
   village = game.village
   position = game.panels[number].position
   before = game.panels[max(number - 1, 0)].position
-
-  // The pot can't hold the word, so the winning bubble stays with whoever said it.
-  speaker = if position.outcome is :won { before.word } else { position.word }
-  arrow = arrow_for(before.word, position.word)
   var pen = Pen.new(number, shake: 3)
   pen.scribble(size, :grass)
-
-  // Whoever could tell the pot has their street laid over the porridge.
-  ways = village.neighbours[village.pot]
-    .filter(corner => position.houses[corner].can_speak())
-    .map(corner => Street { from: min(corner, village.pot), to: max(corner, village.pot) })
+  ways = ways_to_pot(village, position)
   draw_streets(edit pen, streets_of(village).filter(street => not ways.has(street)))
   draw_porridge(edit pen, village, position)
   draw_streets(edit pen, ways)
@@ -54,10 +46,20 @@ pub fn draw(game: Game, number: Size, circled: [Corner]) -> Html {
     pen.curve(circle + circle[..3], :red, 10)
   }
 
-  // These go over the circles, which pass through the same place. Each finds room among those
-  // that have their places already.
+  // These go over the circles, which pass through the same place.
+  draw_marks(edit pen, number, village, before, position)
+  pen.finish()
+}
+
+// Draws the badges, the bubble, the arrow and the gulps. The arrow and the ways to the pot have
+// fixed places, and each of the rest finds room among those that have theirs already.
+fn draw_marks(edit pen: Pen, seed: Int, village: Village, before: Position, position: Position) {
+  arrow = arrow_for(before.word, position.word)
   var taken = arrow?.discs() else []
-  for way in ways { taken += room.band(spot(way.from), spot(way.to), 12) }
+  for way in ways_to_pot(village, position) { taken += room.band(spot(way.from), spot(way.to), 12) }
+
+  // The pot can't hold the word, so the winning bubble stays with whoever said it.
+  speaker = if position.outcome is :won { before.word } else { position.word }
   choices = bubble_choices(village, speaker, is_sunk: position.houses[speaker].is_buried)
   bubble = room.best(choices, taken, choice => choice.balloon())
   taken += bubble.balloon() + bubble.tail()
@@ -65,16 +67,13 @@ pub fn draw(game: Game, number: Size, circled: [Corner]) -> Html {
     if house.is_chewing() { draw_badge(edit pen, corner, house.mouthful, edit taken) }
   }
 
-  draw_bubble(edit pen, number, bubble, utterance(position))
+  draw_bubble(edit pen, seed, bubble, utterance(position))
 
   // The arrow and the gulps come last, so that nothing can cover them.
   if arrow is some(shown) { pen.polygon(shown.outline(), :red, 4) }
   taken += large_figures(village, position)
   for corner in swallowers(before, position) { draw_gulp(edit pen, corner, edit taken) }
-  pen.finish()
 }
-
-fn is_above(corner: Corner, other: Corner) -> Bool { corner + columns == other }
 
 fn swallowers(before: Position, position: Position) -> List<Corner> {
   List.filled_by(corner_count, corner => Corner(corner)).filter(corner => {
@@ -91,6 +90,13 @@ fn streets_of(village: Village) -> List<Street> {
   }
 
   streets
+}
+
+// Returns the streets of those who could tell the pot, which are laid over the porridge.
+fn ways_to_pot(village: Village, position: Position) -> List<Street> {
+  village.neighbours[village.pot]
+    .filter(corner => position.houses[corner].can_speak())
+    .map(corner => Street { from: min(corner, village.pot), to: max(corner, village.pot) })
 }
 
 fn draw_streets(edit pen: Pen, streets: [Street]) {
@@ -186,6 +192,8 @@ fn arrow_for(speaker: Corner, listener: Corner) -> Arrow? {
   half = (to - from).normalize_or_zero().scale(35)
   Arrow { tail: from.mix(to, 0.5) - half, tip: from.mix(to, 0.5) + half }
 }
+
+fn is_above(corner: Corner, other: Corner) -> Bool { corner + columns == other }
 
 fn Arrow.outline(self) -> List<Point> {
   along = (@tip - @tail).normalize_or_zero()
