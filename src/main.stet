@@ -1,12 +1,14 @@
 import cli
 import io
+import ./best
 import ./builder
 import ./comic
 import ./driver
 import ./game { Game }
 import ./notation
-import ./rules
+import ./rules { Move, Position }
 import ./solver
+import ./village { Village }
 
 // Not With Your Mouth Full: get the word to the porridge pot before the village is buried.
 data Options {
@@ -17,6 +19,7 @@ data Options {
 type Command =
   | play(seed: Int)   // type your own moves
   | solve(seed: Int)  // print the moves that win
+  | best(seed: Int)   // print the moves that save the most villagers
 
 Options is cli.Cli { out as "-o --out FILE", command as "COMMAND" }
 
@@ -51,19 +54,23 @@ fn play(seed: Int, out: Path) -> Session {
   Session { game }
 }
 
-fn solve(seed: Int) -> Game {
+// Plays a whole game by the moves that a search finds, and prints them.
+fn show_win(seed: Int, search: fn(Village, Position) -> List<Move>?) -> Game {
   var game = Game.new(builder.build(seed))
-  plan = solver.solve(game.village, game.position()) else panic("every village can be won")
+  plan = search(game.village, game.position()) else panic("every village can be won")
   game.make(plan) catch _ { panic("the rules allow the solver's moves") }
   for line in notation.format_turns(game.village, plan) { Console.print(line) }
   game
 }
 
+fn best_plan(place: Village, start: Position) -> List<Move>? { best.win(place, start)?.plan }
+
 fn run(options: Options) -> u8 {
   out: Path = options.out?.path() else "comic.svg"
   (session, seed) = match options.command {
     :play(seed) => (play(seed, out), seed)
-    :solve(seed) => (Session { game: solve(seed) }, seed)
+    :solve(seed) => (Session { game: show_win(seed, solver.solve) }, seed)
+    :best(seed) => (Session { game: show_win(seed, best_plan) }, seed)
   }
 
   io.save(out, comic.draw(session.game, seed))

@@ -25,9 +25,44 @@ test "solve prints a line for each turn" with scenarios {
   })
 }
 
+const best_of_3 = """
+  eat L, eat Q, tell B
+  tell C
+  eat Q, eat V, tell D
+  tell J
+  eat Q, tell P
+  eat D, tell Q
+  tell pot
+
+  """
+
+const best_of_15 = """
+  eat E, eat Q, tell B
+  tell H
+  eat Q, tell C
+  eat V, tell I
+  eat Q, tell J
+  tell P
+  eat I, eat Q, tell Q
+  wait
+  tell pot
+
+  """
+
+test "best prints the best win, and draws what playing it does" with scenarios {
+  with_tool(() => {
+    expect run_command("best 3")
+      == CommandResult { stdout: best_of_3, stderr: "The comic is in comic.svg\n" }
+    expect run_command("best 15 --out top.svg")
+      == CommandResult { stdout: best_of_15, stderr: "The comic is in top.svg\n" }
+    _ = run_command("play 15", input: best_of_15)
+    expect read_file("top.svg") == read_file("comic.svg")
+  })
+}
+
 test "a wrong command line exits with 2" with scenarios {
   with_tool(() => {
-    expect run_command(each("", "solve", "solve x", "dance 3")).exit_code == 2
+    expect run_command(each("", "solve", "solve x", "best", "dance 3")).exit_code == 2
   })
 }
 

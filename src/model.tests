@@ -54,8 +54,9 @@ pub fn Model.is_over(self) -> Bool {
 }
 
 // Makes the move if it's allowed, and returns whether it was.
-pub fn Model.make(edit self, move: Move) -> Bool {
-  if @is_over() { return false }
+pub fn Model.make(edit self, move: Move) -> Bool { not @is_over() and @make_in_play(move) }
+
+fn Model.make_in_play(edit self, move: Move) -> Bool {
   match move {
     :eat(eater) => {
       eaters = @swallowed_by.count((corner, _) => @is_full(corner))
@@ -87,6 +88,69 @@ pub fn Model.allowed_moves(self) -> List<Move> {
     var next = copy self
     next.make(move)
   })
+}
+
+pub fn Model.unburied(self) -> List<Int> {
+  List.filled_by(corner_count, corner => corner).filter(corner => not @flooded.has(corner))
+}
+
+fn Model.streets_to_pot(self, corner: Int) -> Int {
+  var near = Set.of([Int(@village.pot)])
+  for streets in 0..corner_count {
+    if near.has(corner) { return streets }
+    for other in near.keys() {
+      near.extend(@village.neighbours[other].map(next => Int(next)))
+    }
+  }
+
+  corner_count
+}
+
+// Where two wins first differ, the move with the lower rank is preferred.
+fn Model.rank(self, move: Move) -> (Int, Int) {
+  match move {
+    :tell(listener) if @streets_to_pot(listener) < @streets_to_pot(@word) => (0, listener)
+    :wait => (1, 0)
+    :tell(listener) => (2, listener)
+    :eat(eater) => (3, eater)
+  }
+}
+
+// A way to play on, and where it ends.
+data Play { end: Model, moves: List<Move> = [], ranks: List<(Int, Int)> = [] }
+
+fn Play.cost(self) -> (Int, Int, Int, List<(Int, Int)>) {
+  (@end.flooded.size, @end.turn, @moves.size, @ranks)
+}
+
+// Tries every move from every state that the game can come to, until it finds no cheaper way to any
+// of them. Returns the number that the best win saves, and its moves.
+pub fn Model.best_win(self) -> (Int, List<Move>)? {
+  var cheapest = Map<(Int, List<Int>), Play>(), to_try = Deque<Play>()
+  to_try.push_back(Play { end: self })
+  while to_try.pop_front() is some(play) {
+    houses = List.filled_by(corner_count, corner => {
+      if play.end.flooded.has(corner) { -1 } else { play.end.turns_to_chew(corner) }
+    })
+
+    state = (play.end.word, houses)
+    if cheapest.get(state) is some(known) and known.cost() <= play.cost() { continue }
+    cheapest[state] = play
+    if play.end.is_over() { continue }
+    for move in all_moves() {
+      var end = copy play.end
+      if not end.make_in_play(move) { continue }
+      to_try.push_back(Play {
+        end,
+        moves: play.moves + [move],
+        ranks: play.ranks + [play.end.rank(move)],
+      })
+    }
+  }
+
+  wins = cheapest.values().filter(play => play.end.is_won())
+  best = try wins.min_by(play => play.cost())
+  (best.end.unburied().size, best.moves)
 }
 
 // Returns none if one of the moves is refused.

@@ -64,6 +64,9 @@ pub fn Position.free_spoons(self) -> Int {
   spoon_count - @houses.count(house => house.is_chewing())
 }
 
+// Counts the villagers whom a win would save here. The pot's corner is buried from the start.
+pub fn Position.standing(self) -> Int { @houses.count(house => not house.is_buried) }
+
 pub fn has_porridge_at_door(village: Village, houses: Houses, corner: Corner) -> Bool {
   village.neighbours[corner].any(neighbour => houses[neighbour].is_buried)
 }

@@ -61,7 +61,7 @@ fn explore(
   }
 }
 
-fn all_moves() -> List<Move> {
+pub fn all_moves() -> List<Move> {
   claim every move: Move { result.has(move) }
 
   tells = List.filled_by(corner_count, corner => Move.tell(corner))
@@ -71,7 +71,7 @@ fn all_moves() -> List<Move> {
 
 // Of two equally short plans, the search finds the one whose moves come first here. So the word
 // hurries on when it can, and waits rather than going back and forth.
-fn in_order(moves: [Move], distances: Distances, word: Corner) -> List<Move> {
+pub fn in_order(moves: [Move], distances: Distances, word: Corner) -> List<Move> {
   claim every move in moves { result.has(move) }
 
   moves.sorted_by(move => match move {
