@@ -1,4 +1,5 @@
 // Answers what a player types. It uses no ports, so main does the reading and printing.
+import ./best
 import ./board
 import ./game { Game }
 import ./notation
@@ -12,6 +13,7 @@ const help = """
     tell B   pass the word to a neighbour, or to the pot, and end the turn
     wait     end the turn without passing the word
     hint     ask the solver for this turn's moves
+    best     ask how many can still be saved, and how
     solve    let the solver finish the game
     undo     take back this turn's orders, or the last turn
     map      show the village again
@@ -23,7 +25,9 @@ const help = """
 // A line is refused if it isn't understood, or has a move that the rules forbid.
 pub type Reply = say(Text) | refuse(reason: Text) | quit
 
-pub fn greeting(game: Game) -> Text { "{help}\n\n{story.caption(game, 0)}\n{scene(game)}" }
+pub fn greeting(game: Game) -> Text {
+  "{help}\n\n{story.caption(game, 0)}\n{story.par(game)}\n{scene(game)}"
+}
 
 pub fn respond(edit game: Game, line: Str) -> Reply {
   claim (result is :refuse(_)) == (notation.parse failed or Game.make failed)
@@ -35,6 +39,10 @@ pub fn respond(edit game: Game, line: Str) -> Reply {
     "undo" => if game.undo() { scene(game) } else { "There's nothing to take back." }
     "hint" => match solver.solve(game.village, game.position()) {
       some(plan) => "Try: {first_turn(game, plan)}"
+      none => too_late(game)
+    }
+    "best" => match best.win(game.village, game.position()) {
+      some(win) => "You can save {win.saved}. Try: {first_turn(game, win.plan)}"
       none => too_late(game)
     }
     "solve" => match solver.solve(game.village, game.position()) {

@@ -36,6 +36,53 @@ test "typing each hint wins the game" {
   expect last.ends_with("You win!")
 }
 
+test "the greeting lists best after hint, and gives the par" {
+  (seed, par) = each((1, 14), (2, 5), (3, 14), (18, 1))
+  text = greeting(Game.new(builder.build(seed)))
+  expect text.contains("moves\n  best     ask how many can still be saved, and how\n  solve    ")
+  expect text.contains(" knows the word.\nPar is {par} of 23 villagers saved.\n\n ")
+}
+
+test "best changes nothing, and lets the orders that were given stand" {
+  (moves, advice) = each<(List<Move>, Str)>(
+    ([], "You can save 14. Try: eat L, eat Q, tell B"),
+    ([eat('L')], "You can save 14. Try: eat Q, tell B"),
+    ([eat('Q'), eat('X')], "You can save 11. Try: tell B"),
+    ([eat('L'), eat('Q'), tell('B'), tell('C')], "You can save 14. Try: eat Q, eat V, tell D"),
+    ([eat('L'), eat('Q'), tell('B'), tell('C'), eat('L')], "You can save 8. Try: eat Q, tell D"),
+  )
+  before = game_of(builder.build(3), moves)
+  var game = copy before
+  expect answer(edit game, "best") == advice and game == before
+}
+
+test "best answers as hint does when nothing can save the village" {
+  moves =
+    each<List<Move>>([eat('L'), eat('X')], [eat('L'), eat('Q'), tell('B'), tell('C'), tell('D')])
+  var game = game_of(builder.build(3), moves)
+  reply = answer(edit game, "best")
+  expect reply.starts_with("Nothing can save the village now.")
+    and reply == answer(edit game, "hint")
+}
+
+test "following best turn by turn saves the number that it promised" {
+  seed = each(0..16)
+  place = builder.build(seed)
+  var moves = samples.winning_moves(place)
+  moves.truncate(seed % 8)
+  var game = game_of(place, moves), promises = List<Text>()
+  while not game.is_over() {
+    reply = answer(edit game, "best")
+    (promise, some(line)) = reply.cut_text(" Try: ") else panic("the game can be won")
+    promises.push(promise)
+    moves += notation.parse(place, line)
+    _ = answer(edit game, line)
+  }
+
+  end = model.after(place, moves) else panic("the advice is allowed")
+  expect end.is_won() and promises.all(promise => promise == "You can save {end.unburied().size}.")
+}
+
 test "the solver finishes a turn that the player began" {
   var game = game_of(lane(), [eat('C')])
   expect answer(edit game, "hint") == "Try: tell B"
@@ -72,7 +119,7 @@ type Action =
   | undo
   | idle(Idle)
 
-type Idle = map | help | hint | gibberish
+type Idle = map | help | hint | best | gibberish
 type Actions = List<Action> where it.size <= 30
 type SmallSeed = Int where 0 <= it < 8
 

@@ -1,6 +1,7 @@
 // A game so far: the turns that have been played, and where they have led.
 part proofs/panels
 
+import ./best
 import ./rules { Move, Position, played, wins }
 import ./solver { is_hopeless }
 import ./village { Village }
@@ -10,6 +11,7 @@ pub data Panel { moves: List<Move>, position: Position }
 
 pub type Game {
   pub readonly village: Village,
+  pub readonly par: Int,  // the most that any win saves, which is 0 if nothing wins
   pub readonly panels: List<Panel>,
   current: Panel,  // This has the orders of a turn that hasn't ended yet.
 } where panels.size > 0
@@ -45,7 +47,8 @@ pub fn Game.new(village: Village) -> Game {
   claim result.village == village and result.history().is_empty()
 
   opening = Panel { moves: [], position: rules.opening(village) }
-  Game { village, panels: [opening], current: opening }
+  par = best.win(village, opening.position)?.saved else 0
+  Game { village, par, panels: [opening], current: opening }
 }
 
 pub fn Game.position(self) -> Position { @current.position }

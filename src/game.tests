@@ -1,3 +1,4 @@
+import ./model
 import ./samples { after, eat, game_of, lane, tell, village_of }
 
 test "each turn makes one panel, and orders wait for their turn's end" {
@@ -38,4 +39,9 @@ test "the last rescue can be well before the loss" {
 
 test "a hopeless village has no rescue" {
   expect Game.new(village_of("AB CD", pot: 'D')).last_rescue() is none
+}
+
+test "par is the most that the model can save, or 0 if it can't win" {
+  place = samples.scribbled(each(40..60))
+  expect Game.new(place).par == (model.Model.new(place).best_win()?.0 else 0)
 }

@@ -224,7 +224,7 @@ type Line =
 type Lines = List<Line> where it.size <= 12
 type SmallSeed = Int where 0 <= it < 8
 
-const idle_lines: [Str] = ["", "  ", "map", "help", "HINT"]
+const idle_lines: [Str] = ["", "  ", "map", "help", "HINT", "best"]
 const garbled_lines: [Str] = ["tel B", "tell", "eat zed", "wait, wait", "undo 2", "stop", "é"]
 
 // What has been piped in, and what the model makes of it. `history` has the moves that stand.

@@ -1,7 +1,7 @@
 // What happened, in words. The driver prints these sentences, and the comic uses them as captions.
 import ./game { Game }
 import ./rules { Refusal }
-import ./village { Corner, Village }
+import ./village { Corner, Village, villager_count }
 
 pub fn caption(game: Game, number: Size) -> Text {
   village = game.village
@@ -29,6 +29,8 @@ pub fn caption(game: Game, number: Size) -> Text {
     "{meal}{holder} waits."
   }
 }
+
+pub fn par(game: Game) -> Text { "Par is {game.par} of {villager_count} villagers saved." }
 
 // Returns none while the game goes on.
 pub fn ending(game: Game) -> Text? {

@@ -3,6 +3,7 @@
 pub const columns = 6
 pub const rows = 4
 pub const corner_count = columns * rows
+pub const villager_count = corner_count - 1
 
 // Corners lie on a grid, and are numbered in reading order. Each has one house and one villager,
 // apart from the corner where the pot stands.
