@@ -1,7 +1,7 @@
 // Answers what a player types. It uses no ports, so main does the reading and printing.
 import ./best
 import ./board
-import ./game { Game }
+import ./game { Game, Rescue }
 import ./notation
 import ./rules { Move }
 import ./solver
@@ -22,6 +22,8 @@ const help = """
   {board.key}
   """
 
+const offer = "Type undo to take back a turn, or quit."
+
 // A line is refused if it isn't understood, or has a move that the rules forbid.
 pub type Reply = say(Text) | refuse(reason: Text) | quit
 
@@ -37,6 +39,7 @@ pub fn respond(edit game: Game, line: Str) -> Reply {
     "help" => help
     "" | "map" => scene(game)
     "undo" => if game.undo() { scene(game) } else { "There's nothing to take back." }
+    "hint" | "best" | "solve" if game.is_won() => "The pot has already stopped."
     "hint" => match solver.solve(game.village, game.position()) {
       some(plan) => "Try: {first_turn(game, plan)}"
       none => too_late(game)
@@ -72,17 +75,28 @@ fn scene(game: Game) -> Text {
   drawing = "\n{board.draw(game.village, game.position())}\n\n"
   ending = story.ending(game) else return drawing + board.summary(game.village, game.position())
   if game.position().is_lost() {
-    "{drawing}{ending} You lose.\n{last_chance(game)}\nType undo to take back a turn, or quit."
+    "{drawing}{ending} You lose.\n{last_chance(game)}\n{offer}"
   } else {
-    "{drawing}{ending} You win!"
+    "{drawing}{ending} You win!\n{score(game)}"
   }
+}
+
+fn score(game: Game) -> Text {
+  saved = game.position().standing()
+  if game.is_won_at_par() { return "You saved {saved}. That's par!" }
+  chance = game.last_chance_for_par() else panic("par can be reached from the opening")
+  "You saved {saved}, and par is {game.par}.\n{advice(game, "Par", chance)}\n{offer}"
 }
 
 fn too_late(game: Game) -> Text { "Nothing can save the village now. {last_chance(game)}" }
 
 fn last_chance(game: Game) -> Text {
   rescue = game.last_rescue() else return "Rescue was never possible."
-  "Rescue was last possible in panel {rescue.panel}. Turn {rescue.panel + 1} could have been: {first_turn(game, rescue.plan)}"
+  advice(game, "Rescue", rescue)
+}
+
+fn advice(game: Game, goal: Str, chance: Rescue) -> Text {
+  "{goal} was last possible in panel {chance.panel}. Turn {chance.panel + 1} could have been: {first_turn(game, chance.plan)}"
 }
 
 fn first_turn(game: Game, plan: [Move]) -> Text { notation.format_turns(game.village, plan)[0] }

@@ -33,7 +33,7 @@ test "typing each hint wins the game" {
     last = answer(edit game, answer(edit game, "hint").trim_prefix("Try: "))
   }
 
-  expect last.ends_with("You win!")
+  expect game.is_won() and last.contains("You win!\nYou saved ")
 }
 
 test "the greeting lists best after hint, and gives the par" {
@@ -86,7 +86,7 @@ test "following best turn by turn saves the number that it promised" {
 test "the solver finishes a turn that the player began" {
   var game = game_of(lane(), [eat('C')])
   expect answer(edit game, "hint") == "Try: tell B"
-  expect answer(edit game, "solve").ends_with("You win!")
+  expect answer(edit game, "solve").ends_with("You win!\nYou saved 23. That's par!")
   expect game == game_of(lane(), [eat('C'), tell('B'), tell('C'), tell('D')])
 }
 
@@ -207,6 +207,6 @@ test "a line that's refused at its end takes back the orders at its start" {
 
 test "the pot can be told as the pot" {
   var game = game_of(lane(), [eat('C'), tell('B'), tell('C')])
-  expect answer(edit game, "tell the pot").lines().last()
-    == "The pot stops. Nobody wants supper. You win!"
+  expect answer(edit game, "tell the pot").lines().last_items(2)
+    == ["The pot stops. Nobody wants supper. You win!", "You saved 23. That's par!"]
 }

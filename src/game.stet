@@ -55,6 +55,10 @@ pub fn Game.position(self) -> Position { @current.position }
 
 pub fn Game.is_over(self) -> Bool { @position().outcome is not :playing }
 
+pub fn Game.is_won(self) -> Bool { @position().outcome is :won }
+
+pub fn Game.is_won_at_par(self) -> Bool { @is_won() and @position().standing() == @par }
+
 // Returns the number of the turn that is being played, or would come next.
 pub fn Game.turn(self) -> Int { @panels.size }
 
@@ -114,7 +118,7 @@ pub fn Game.undo(edit self) -> Bool {
   true
 }
 
-// Where a game was thrown away, and moves that would have won it from there.
+// Where a game or its par was thrown away, and moves that would have won it from there.
 pub data Rescue { panel: Size, plan: List<Move> }
 
 // Returns the last panel from which the game could still be won, or none if it never could.
@@ -137,6 +141,17 @@ pub fn Game.last_rescue(self) -> Rescue? {
   for panel in reverse 0..@panels.size {
     if solver.solve(@village, @panels[panel].position) is some(plan) {
       return Rescue { panel, plan }
+    }
+  }
+
+  none
+}
+
+// Returns the last panel from which par could still be reached, with the best win from there.
+pub fn Game.last_chance_for_par(self) -> Rescue? {
+  for panel in reverse 0..@panels.size {
+    if best.win(@village, @panels[panel].position, at_least: @par) is some(win) {
+      return Rescue { panel, plan: win.plan }
     }
   }
 

@@ -45,3 +45,29 @@ test "par is the most that the model can save, or 0 if it can't win" {
   place = samples.scribbled(each(40..60))
   expect Game.new(place).par == (model.Model.new(place).best_win()?.0 else 0)
 }
+
+test "the last chance for par is the last panel from which the model can save that many" {
+  var shortfalls = 0
+  for seed in 0..30 {
+    place = samples.scribbled(seed)
+    moves = samples.wandering_moves(place, seed)
+    game = game_of(place, moves + (solver.solve(place, after(place, moves)) else continue))
+    chance = game.last_chance_for_par() else panic("the village can be won")
+    var plain = model.Model.new(place)
+    for number, panel in game.panels {
+      for move in panel.moves { expect plain.make(move) }
+      if number < chance.panel { continue }
+      (saved, plan) = plain.best_win() else panic("the game was won from here")
+      expect if number == chance.panel {
+        saved == game.par and plan == chance.plan
+      } else {
+        saved < game.par
+      }
+    }
+
+    expect game.is_won_at_par() == (plain.unburied().size == game.par)
+    shortfalls += Int(not game.is_won_at_par())
+  }
+
+  expect shortfalls >= 5
+}

@@ -30,7 +30,7 @@ fn play(seed: Int, out: Path) -> Session {
   var game = Game.new(builder.build(seed)), input = io.stdin(), line_number = 0
   is_keyboard = Terminal.is_terminal(:input)
   Console.print(driver.greeting(game))
-  while game.position().outcome is not :won {
+  while not game.is_won_at_par() {
     // Someone at a keyboard can keep the comic open, and use it as their board.
     if is_keyboard {
       io.save(out, comic.draw(game, seed))

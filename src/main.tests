@@ -73,10 +73,14 @@ test "what solve prints wins when it's typed into play" with scenarios {
   })
 }
 
-test "play stops reading at quit, and at a win" with scenarios {
+test "play stops reading at quit, and at a win at par" with scenarios {
   with_tool(() => {
     expect not run_command("play 3", input: "quit\nsolve\n").stdout.contains("Turn 1:")
-    expect run_command("play 3", input: "solve\nundo\n").stdout.ends_with("You win!\n")
+    result = run_command("play 3", input: "{best_of_3}this line is never read\n")
+    expect result.exit_code == 0
+      and result.stdout.ends_with("You win!\nYou saved 14. That's par!\n")
+    expect run_command("play 18", input: "solve\nundo\n").stdout
+      .ends_with("You win!\nYou saved 1. That's par!\n")
   })
 }
 
@@ -135,7 +139,7 @@ test "a forbidden move stops a piped game, and a blank line or an idle undo is j
 test "at a keyboard, a refused line is explained and the game goes on" with scenarios {
   with_tool(() => {
     player = scenarios.start_command("play 3", has_terminal: true)
-    player.type_text("tel B\ntell pot\n{solution_of_3}")
+    player.type_text("tel B\ntell pot\n{best_of_3}")
     expect player.wait_for_exit(1s) == 0
     shown = player.terminal_output()
     expect shown.contains("That isn't a move.") and shown.contains("No street leads from")
@@ -146,6 +150,13 @@ test "at a keyboard, a refused line is explained and the game goes on" with scen
 const loss_of_3 = "eat L Q, tell B\ntell C\ntell D\n"
 const advice_for_3 = "Rescue was last possible in panel 2. Turn 3 could have been: eat L, tell D\n"
 const offer = "Type undo to take back a turn, or quit.\n"
+
+const short_win_of_3 = """
+  You win!
+  You saved 6, and par is 14.
+  Par was last possible in panel 2. Turn 3 could have been: eat Q, eat V, tell D
+  {offer}
+  """
 
 test "a loss offers undo, and keeps its ending and its mark if it's left" with scenarios {
   with_tool(() => {
@@ -161,8 +172,8 @@ test "the last chance can be tried after a loss, and wins the solver's comic" wi
   with_tool(() => {
     _ = run_command("solve 3 --out solved.svg")
     rescue = "undo\neat L, tell D\neat K, tell J\neat L, tell K\ntell L\ntell pot\n"
-    result = run_command("play 3", input: "{loss_of_3}{rescue}this line is never read\n")
-    expect result.exit_code == 0 and result.stdout.ends_with("You win!\n")
+    result = run_command("play 3", input: "{loss_of_3}{rescue}")
+    expect result.exit_code == 0 and result.stdout.ends_with(short_win_of_3)
     expect read_file("comic.svg") == read_file("solved.svg")
   })
 }
@@ -209,10 +220,75 @@ test "at a keyboard, a loss is drawn before the next prompt, and undo rubs it ou
   })
 }
 
-// What comes next in a piped game. `good` is the solver's next few moves, `lose` is waiting until
-// the game is lost, and another `u8` picks from a list.
+test "after a win below par, the driver reads on until quit or a refused line" with scenarios {
+  with_tool(() => {
+    quitter = run_command("play 3", input: "{loss_of_3}best\nundo\nbest\nsolve\nquit\nwait\n")
+    expect quitter.exit_code == 0 and quitter.stdout.ends_with(short_win_of_3)
+    typo = run_command("play 3", input: "{solution_of_3}this line is read\n")
+    expect typo.exit_code == 1 and typo.stderr.ends_with("stopped at line 8\n")
+
+    result = run_command("play 2", input: "solve\nwait\nundo\n")
+    expect result.exit_code == 1 and result.stderr.ends_with("stopped at line 2\n")
+    expect result.stdout.ends_with("""
+      You saved 1, and par is 5.
+      Par was last possible in panel 0. Turn 1 could have been: eat L, eat Q, tell A
+      {offer}The game is over.
+
+      """)
+  })
+}
+
+test "a win below par needs no hint, is shown again by map, and can be undone and bettered"
+    with scenarios {
+  with_tool(() => {
+    win = run_command("play 1", input: "solve\n").stdout
+    won_map = win.cut_text("Turn 9: Klara tells the pot.\n").1 else panic("turn 9 is played")
+    expect won_map.ends_with("""
+      You saved 12, and par is 14.
+      Par was last possible in panel 6. Turn 7 could have been: eat K, eat P, tell K
+      {offer}
+      """)
+
+    lines = "solve\nhint\nbest\nsolve\nmap\nundo\nundo\nbest\nundo\nbest\neat K, eat P, tell K\nwait\ntell pot\n"
+    result = run_command("play 1", input: lines)
+    expect result.stdout.starts_with(win + "The pot has already stopped.\n".repeat(3) + won_map)
+    expect result.stdout.lines().filter(line => line.starts_with("You can save"))
+      == ["You can save 13. Try: eat U, wait", "You can save 14. Try: eat K, eat P, tell K"]
+    expect result.exit_code == 0 and result.stdout.ends_with("You saved 14. That's par!\n")
+  })
+}
+
+test "a win below par that's undone leaves no trace" with scenarios {
+  (seed, undone) = (each(1, 2, 3), each(1, 3))
+  place = builder.build(seed)
+  turns = notation.format_turns(place, samples.winning_moves(place))
+  with_tool(() => {
+    expected = pipe(seed, turns[..turns.size - undone] + ["help", "map", "hint", "best"])
+    comic_without = read_file("comic.svg")
+    undos = List.filled(undone, Text("undo"))
+    result = pipe(seed, turns + undos + ["help", "map", "hint", "best"])
+    expect result.exit_code == 0 and after_help(result) == after_help(expected)
+    expect read_file("comic.svg") == comic_without
+  })
+}
+
+test "at a keyboard, a win below par is drawn before the next prompt" with scenarios {
+  with_tool(() => {
+    _ = run_command("solve 3 --out solved.svg")
+    player = scenarios.start_command("play 3", has_terminal: true)
+    player.type_text("solve\n")
+    expect scenarios.becomes_true(1s, () => player.terminal_output().ends_with("turn 8> "))
+    expect read_file("comic.svg") == read_file("solved.svg")
+    player.type_text("wait\nquit\n")
+    expect player.wait_for_exit(1s) == 0 and player.terminal_output().contains("The game is over.")
+  })
+}
+
+// What comes next in a piped game. `good` is the solver's next few moves, `finest` is the best win,
+// `lose` is waiting until the game is lost, and another `u8` picks from a list.
 type Line =
   | good(count: u8)
+  | finest
   | lose
   | allowed(u8)
   | any_move(Move)
@@ -230,6 +306,7 @@ const garbled_lines: [Str] = ["tel B", "tell", "eat zed", "wait, wait", "undo 2"
 // What has been piped in, and what the model makes of it. `history` has the moves that stand.
 data Script {
   place: village.Village,
+  par: Int,
   lines: List<Text> = [],
   history: List<Move> = [],
   is_refused: Bool = false,
@@ -239,7 +316,9 @@ fn Script.plain(self) -> model.Model {
   model.after(@place, @history) else panic("the history has only allowed moves")
 }
 
-fn Script.has_ended(self) -> Bool { @is_refused or @plain().is_won() }
+fn Script.has_ended(self) -> Bool {
+  @is_refused or (@plain().is_won() and @plain().unburied().size == @par)
+}
 
 fn Script.plan(self) -> List<Move> {
   solver.solve(@place, samples.after(@place, @history)) else []
@@ -254,6 +333,9 @@ fn Script.add_move(edit self, move: Move) {
 fn Script.add(edit self, line: Line) {
   match line {
     :good(count) => for move in @plan().first_items(count % 8) { @add_move(move) }
+    :finest => for move in best_plan(@place, samples.after(@place, @history)) else [] {
+      @add_move(move)
+    }
     :lose => while not @plain().is_over() { @add_move(:wait) }
     :allowed(pick) => {
       choices = @plain().allowed_moves()
@@ -285,7 +367,8 @@ test "a piped game exits with 0 exactly when no line is refused, and draws the m
   seed: SmallSeed,
   lines: Lines,
 ) with scenarios {
-  var script = Script { place: builder.build(seed) }
+  place = builder.build(seed)
+  var script = Script { place, par: Game.new(place).par }
   for line in lines {
     if not script.has_ended() { script.add(line) }
   }
@@ -322,7 +405,9 @@ test "any loss that's undone leaves the game and the comic as if its turn had ne
     undos = List.filled(undone, Text("undo"))
     result = pipe(seed, lost + ["map", "solve"] + undos + ["help", "map", "hint", "solve"])
     expect result.exit_code == 0 and result.stdout.count("You lose.") == 2
-    expect result.stdout.count(offer) == 2
+
+    // The last `solve` offers undo too, if it wins below par.
+    expect result.stdout.count(offer) == 2 + expected.stdout.count("Par was last possible")
     expect after_help(result) == after_help(expected)
     expect read_file("comic.svg") == comic_without
   })
