@@ -5,14 +5,14 @@ import ./finale
 import ./game { Game, Rescue }
 import ./lettering { Style }
 import ./notation
-import ./pen { Pen, Point, box, xy }
+import ./pen { Ink, Pen, Point, box, xy }
 import ./scene { View }
 import ./story
 import ./village { Corner }
 
 const panels_across = 2
 const gutter = 44.0
-const title_height = 230.0
+const title_height = 280.0
 const caption_height = 72.0
 const panel_size = scene.size + xy(0, caption_height)
 const page_width = F64(panels_across) * (panel_size.x + gutter) + gutter
@@ -20,15 +20,28 @@ const page_width = F64(panels_across) * (panel_size.x + gutter) + gutter
 // The picture asks to be shown at this much of its drawn size, so that it fits on a screen.
 const page_scale = 0.7
 
+// What a marked panel was the last chance for.
+table Goal | ink: Ink | warning: Str {
+  rescue   | :red     | "Last chance!"
+  par      | :blue    | "Last chance for par!"
+}
+
+// Returns the panel to mark in a game that's lost, or won below par.
+fn last_chance(game: Game) -> (Goal, Rescue)? {
+  if game.position().is_lost() { return (:rescue, try game.last_rescue()) }
+  if game.is_won() and not game.is_won_at_par() { return (:par, try game.last_chance_for_par()) }
+  none
+}
+
 pub fn draw(game: Game, seed: Int) -> Text {
-  rescue: Rescue? = if game.position().is_lost() { game.last_rescue() } else { none }
+  marked = last_chance(game)
   var pen = Pen.new(seed, shake: 3)
-  draw_title(edit pen, seed)
+  draw_title(edit pen, game, seed)
   for number in 0..game.panels.size {
-    drawing = if rescue is some(chance) and chance.panel == number {
-      rescue_panel(game, chance)
+    drawing = if marked is some((goal, chance)) and chance.panel == number {
+      marked_panel(game, goal, chance)
     } else {
-      turn_panel(game, number, view_of(game, number), circled: [])
+      turn_panel(game, number, view_of(game, number), scene.draw(game, number, circled: []))
     }
 
     pen.place(drawing, panel_origin(number))
@@ -63,7 +76,7 @@ fn panel_origin(number: Size) -> Point {
   xy(gutter, title_height) + place.times(panel_size + xy(gutter, gutter))
 }
 
-fn draw_title(edit pen: Pen, seed: Int) {
+fn draw_title(edit pen: Pen, game: Game, seed: Int) {
   middle = page_width / 2
   lettering.write(edit pen, "Not with your mouth full", xy(middle, 88), Style {
     height: 58,
@@ -72,10 +85,11 @@ fn draw_title(edit pen: Pen, seed: Int) {
     tilt: -1,
   })
 
+  lettering.write(edit pen, story.par(game), xy(middle, 176), Style { height: 30, ink: :blue })
   lettering.write_within(
     edit pen,
     "Village {seed}. Each roof shows an initial and a chewing time.",
-    xy(middle, 182),
+    xy(middle, 230),
     page_width - 640,
     Style { height: 22, ink: :brown },
   )
@@ -98,15 +112,9 @@ fn view_of(game: Game, number: Size) -> View {
   }
 }
 
-fn turn_panel(game: Game, number: Size, view: View, circled: [Corner]) -> Html {
+fn turn_panel(game: Game, number: Size, view: View, picture: Html) -> Html {
   var pen = Pen.new(number, shake: 3)
-  draw_framed(
-    edit pen,
-    scene.draw(game, number, circled),
-    view,
-    scene.size,
-    story.caption(game, number),
-  )
+  draw_framed(edit pen, picture, view, scene.size, story.caption(game, number))
   pen.oval(xy(40, 34), xy(42, 42), :blue, 7)
   lettering.write_within(edit pen, "{number}", xy(40, 34), 52, Style {
     height: 34,
@@ -151,8 +159,8 @@ fn draw_framed(edit pen: Pen, picture: Html, view: View, size: Point, caption: S
   pen.polygon(box(xy(1, 0), size + xy(-1, caption_height - 1)), :clear, 12)
 }
 
-// Marks a panel in red, with the turn that should have come next.
-fn rescue_panel(game: Game, rescue: Rescue) -> Html {
+// Marks a panel with the turn that should have come next.
+fn marked_panel(game: Game, goal: Goal, rescue: Rescue) -> Html {
   turn = notation.format_turns(game.village, rescue.plan)[0]
   var circled = List<Corner>()
   for move in rescue.plan {
@@ -162,14 +170,15 @@ fn rescue_panel(game: Game, rescue: Rescue) -> Html {
 
   var pen = Pen.new(rescue.panel, shake: 5)
   border = box(xy(-12, -12), panel_size + xy(12, 12))
-  pen.zigzag(border + border + [border[0]], :red, 16)
-  pen.add(turn_panel(game, rescue.panel, scene.whole, circled))
+  pen.zigzag(border + border + [border[0]], goal.ink, 16)
+  picture = scene.draw(game, rescue.panel, circled, goal.ink)
+  pen.add(turn_panel(game, rescue.panel, scene.whole, picture))
 
   bottom = panel_size.y
-  pen.polygon(box(xy(30, bottom - 22), xy(panel_size.x - 30, bottom + 34)), :red, 7)
+  pen.polygon(box(xy(30, bottom - 22), xy(panel_size.x - 30, bottom + 34)), goal.ink, 7)
   lettering.write_within(
     edit pen,
-    "Last chance! Next: {turn}",
+    "{goal.warning} Next: {turn}",
     xy(panel_size.x / 2, bottom + 6),
     panel_size.x - 110,
     Style { height: 29, ink: :white, weight: 4.6 },

@@ -1,3 +1,4 @@
+import ./best
 import ./builder
 import ./driver
 import ./model { Model }
@@ -14,7 +15,7 @@ fn lines_of(svg: Str) -> List<Text> {
 }
 
 fn captions_of(game: Game) -> List<Text> {
-  lines_of(draw(game, 5)).filter(line => line.contains(" "))[2..]
+  lines_of(draw(game, 5)).filter(line => line.contains(" "))[3..]
 }
 
 test "the comic has the opening, and then a panel for each turn" {
@@ -31,7 +32,7 @@ test "after a loss, the last panel with a rescue is marked, and no other" {
   expect captions[2..4] == ["Bram tells Cleo.", "Last chance! Next: tell pot"]
 }
 
-test "a won game has no mark" {
+test "a game that's won at par has no mark" {
   expect not draw(game_of(lane(), [eat('C'), tell('B'), tell('C'), tell('D')]), 5)
     .contains("Last chance")
 }
@@ -96,20 +97,35 @@ fn shows_whole_village(inset: Inset) -> Bool {
 }
 
 test "each panel of a seeded village reads back as the game, whether won, lost or left" {
+  set_time_limit(120s)
+
   // In 11 the bubble comes near a gulp, and in 25 it points at a sunken roof. In 31 red-haired Veit
   // gets the close-up, and in 76 a lump of porridge comes near a dry house. In 104 a red circle
   // crosses a short street to the pot, and in 623 a badge lies between the arrow and the bubble.
   seed = each(0, 1, 2, 3, 4, 5, 6, 7, 8, 9, 11, 25, 31, 76, 104, 623)
   place = builder.build(seed)
   plan = samples.winning_moves(place)
-  moves = each(plan, samples.losing_moves(place, seed), copy plan[..plan.size - 3])
+  moves = each(
+    plan,
+    samples.best_moves(place),
+    samples.losing_moves(place, seed),
+    copy plan[..plan.size - 3],
+  )
   game = game_of(place, moves)
   sheet = svg.parse(draw(game, seed))
   turns = turns_of(place, moves)
   last = turns[turns.size - 1]
   expect sheet.insets.size == turns.size + Int(last.is_over())
   expect last.is_won() or shows_whole_village(sheet.insets[turns.size - 1])
-  expect readback.marks(sheet).is_empty() == (last.is_won() or not last.is_over())
+  inks: List<Ink> = if last.is_won() {
+    if last.unburied().size < game.par { [:blue] } else { [] }
+  } else {
+    if last.is_over() { [:red] } else { [] }
+  }
+
+  expect readback.marks(sheet).flat_map(mark => mark.inks) == inks
+  expect sheet.picture.labels[1].text == "Par is {game.par} of 23 villagers saved."
+  expect sheet.picture.labels[0].at.y < sheet.picture.labels[1].at.y
   expect_reading_order(sheet)
   readback.expect_legible_page(sheet)
   for number, plain in turns {
@@ -185,11 +201,71 @@ test "after any loss, typing the banner in place of the next turn saves the game
   expect typed(place, mended).0.turn() == mark.panel + 2
   expect can_be_won_after(place, mended) and not can_be_won_after(place, lines[..=mark.panel])
 
-  moves = notation.parse(place, advice)
+  expect_circles(mark, notation.parse(place, advice))
+}
+
+fn expect_circles(mark: Mark, moves: [Move]) {
   for corner in readback.corners {
     expect mark.circled.contains(village.initial(corner))
       == (moves.has(:eat(corner)) or moves.has(:tell(corner)))
   }
+}
+
+test "the solver's win is marked in blue where it fell short, unless that's undone" {
+  expect marks_in_village_3("solve") == [
+    Mark {
+      panel: 2,
+      banner: "Last chance for par! Next: eat Q, eat V, tell D",
+      circled: "DQV",
+      inks: [:blue],
+    },
+  ]
+
+  var game = game_of(builder.build(3), samples.winning_moves(builder.build(3)))
+  expect game.undo() and readback.marks(svg.parse(draw(game, 3))).is_empty()
+}
+
+test "a game that misses par and is then lost has only the red mark" {
+  expect marks_in_village_3("eat L Q, tell B; tell C; eat L, tell D; wait; wait")
+      .map(mark => (mark.panel, mark.inks))
+    == [(3, [Ink.red])]
+}
+
+fn most_saved_after(place: Village, lines: [Text]) -> Int? {
+  best.win(place, typed(place, lines).0.position())?.saved
+}
+
+test "after any win below par, typing the banner in place of the next turn keeps par in reach" {
+  set_time_limit(120s)
+  seed = each(0..30)
+  place = builder.build(seed)
+
+  // Following the best win for a while brings the mark to the later panels, which would close in.
+  var moves = samples.best_moves(place)
+  moves.truncate(seed % 12)
+  moves += solver.solve(place, samples.after(place, moves)) else panic("the game can be won")
+  lines = notation.format_turns(place, moves)
+  (game, reply) = typed(place, lines)
+  if game.is_won_at_par() { return }
+
+  sheet = svg.parse(draw(game, seed))
+  [mark] = readback.marks(sheet) else panic("one panel should be marked")
+  advice = mark.banner.trim_prefix("Last chance for par! Next: ")
+  expect reply.lines().has(
+    "Par was last possible in panel {mark.panel}. Turn {mark.panel + 1} could have been: {advice}"
+  )
+  expect most_saved_after(place, lines[..mark.panel] + [advice]) == game.par
+  expect most_saved_after(place, lines[..=mark.panel]) is some(saved) and saved < game.par
+  expect_circles(mark, notation.parse(place, advice))
+
+  inset = sheet.insets[mark.panel]
+  turns = turns_of(place, moves)
+  plain = turns[mark.panel]
+  expect mark.is_framed and mark.inks == [:blue] and shows_whole_village(inset)
+  readback.expect_clear_of_banner(sheet, inset)
+  readback.expect_legible_page(sheet)
+  readback.expect_scene(inset.picture, plain, plain.word)
+  readback.expect_arrow_and_gulps(sheet, inset, turns[max(mark.panel - 1, 0)], plain)
 }
 
 test "the banner doesn't cover the badge of an eater in the bottom row" {

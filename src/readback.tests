@@ -277,9 +277,17 @@ fn expect_ways_to_pot(picture: Picture, game: Model, holder: Int) {
 }
 
 // `circled` has the corners' letters, in order. The pot goes by the letter of its corner.
-pub data Mark { panel: Int, banner: Text, circled: Text, is_framed: Bool = true }
+// `inks` has each colour that the frame, the banner or a circle is drawn in.
+pub data Mark {
+  panel: Int,
+  banner: Text,
+  circled: Text,
+  is_framed: Bool = true,
+  inks: List<Ink> = [:red],
+}
 
-// Lists each panel that has any part of the red mark: a frame, a banner at its foot, or a circle.
+// Lists each panel that has any part of a red or blue mark: a frame, a banner at its foot, or a
+// circle.
 pub fn marks(page: Page) -> List<Mark> {
   var found = List<Mark>()
   for panel, inset in page.insets {
@@ -287,15 +295,19 @@ pub fn marks(page: Page) -> List<Mark> {
     foot = Area { low: low + xy(0, size.y - 30), size: xy(size.x, 60) }
     banners = page.picture.labels.filter(label => foot.has(label.at))
 
-    // The only other red line in a scene is Veit's tuft of hair, which is much wider than it's
+    // The only other such line in a scene is Veit's tuft of hair, which is much wider than it's
     // tall.
-    circles = red_outlines(inset.picture).filter(line => line.size.y > 0.8 * line.size.x)
-    circled = corners.filter(corner => circles.any(circle => circle.has(spot(corner))))
+    circles = outlines(inset.picture).filter(line => line.area.size.y > 0.8 * line.area.size.x)
+    circled = corners.filter(corner => circles.any(circle => circle.area.has(spot(corner))))
+    frames = outlines(page.picture).filter(line => line.area.has(low) and line.area.has(low + size))
+    inks = (circles + frames).map(line => line.ink)
+      + banners.map(label => page.picture.fill_at(label.at))
     mark = Mark {
       panel,
       banner: banners.map(label => label.text).join(" "),
       circled: circled.map(corner => Text(village.initial(corner))).join(""),
-      is_framed: red_outlines(page.picture).any(frame => frame.has(low) and frame.has(low + size)),
+      is_framed: not frames.is_empty(),
+      inks: Set.of(inks).keys(),
     }
 
     if mark.is_framed or mark.banner != "" or mark.circled != "" { found.push(mark) }
@@ -304,8 +316,11 @@ pub fn marks(page: Page) -> List<Mark> {
   found
 }
 
-fn red_outlines(picture: Picture) -> List<Area> {
-  picture.shapes
-    .filter(shape => shape.stroke == :red)
-    .map(shape => Area { low: shape.low, size: shape.high - shape.low })
+data Outline { area: Area, ink: Ink }
+
+fn outlines(picture: Picture) -> List<Outline> {
+  picture.shapes.filter(shape => shape.stroke is :red | :blue).map(shape => Outline {
+    area: Area { low: shape.low, size: shape.high - shape.low },
+    ink: shape.stroke,
+  })
 }

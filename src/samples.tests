@@ -1,5 +1,6 @@
 // Small villages that are drawn by hand, and games to play, for the tests of every module.
 import random
+import ./best
 import ./game { Game }
 import ./model
 import ./rules { Move, Position }
@@ -115,6 +116,10 @@ pub fn wandering_moves(village: Village, seed: Int) -> List<Move> {
 
 pub fn winning_moves(village: Village) -> List<Move> {
   solver.solve(village, rules.opening(village)) else panic("the village can be won")
+}
+
+pub fn best_moves(village: Village) -> List<Move> {
+  best.win(village, rules.opening(village))?.plan else panic("the village can be won")
 }
 
 // Wins as the solver does, but also orders every meal that doesn't spoil its plan.

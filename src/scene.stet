@@ -3,7 +3,7 @@ import markup
 import ./figures { Mood }
 import ./game { Game }
 import ./lettering { Style }
-import ./pen { Pen, Point, ring, xy }
+import ./pen { Ink, Pen, Point, ring, xy }
 import ./room { Disc }
 import ./rules { Position }
 import ./village {
@@ -22,8 +22,8 @@ pub fn spot(corner: Corner) -> Point {
   on_grid + pen.polar(7, 2.4 * F64(corner))
 }
 
-// `circled` has the corners to draw attention to.
-pub fn draw(game: Game, number: Size, circled: [Corner]) -> Html {
+// `circled` has the corners to draw attention to, and `ink` is for their circles.
+pub fn draw(game: Game, number: Size, circled: [Corner], ink: Ink = :red) -> Html {
   village = game.village
   position = game.panels[number].position
   before = game.panels[max(number - 1, 0)].position
@@ -43,7 +43,7 @@ pub fn draw(game: Game, number: Size, circled: [Corner]) -> Html {
 
   for corner in circled {
     circle = ring(spot(corner) + xy(0, -14), xy(64, 70), 8)
-    pen.curve(circle + circle[..3], :red, 10)
+    pen.curve(circle + circle[..3], ink, 10)
   }
 
   // These go over the circles, which pass through the same place.
