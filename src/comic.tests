@@ -126,6 +126,10 @@ test "each panel of a seeded village reads back as the game, whether won, lost o
   expect readback.marks(sheet).flat_map(mark => mark.inks) == inks
   expect sheet.picture.labels[1].text == "Par is {game.par} of 23 villagers saved."
   expect sheet.picture.labels[0].at.y < sheet.picture.labels[1].at.y
+  if last.is_won() {
+    readback.expect_score(sheet.insets[turns.size], last, game.par)
+  }
+
   expect_reading_order(sheet)
   readback.expect_legible_page(sheet)
   for number, plain in turns {
@@ -338,6 +342,21 @@ test "a won game's close-up shows its eaters as they are, whether buried, chewin
   }
 
   expect states.size == 3
+}
+
+test "the longest row of roofs fits a narrow close-up or a wide one, at par or below" {
+  place = samples.village_of("ABCDE", pot: 'D', chewing_time: each(2, 3))
+  var moves = each<List<Move>>([eat('C'), eat('E')], [eat('C')]) + [tell('B'), tell('C')]
+  if place.chewing_times[2] == 3 { moves.push(:wait) }
+  moves.push(tell('D'))
+  turns = turns_of(place, moves)
+  sheet = svg.parse(draw(game_of(place, moves), 5))
+  readback.expect_score(sheet.insets[turns.size], turns[turns.size - 1], par: 23)
+}
+
+test "a loss has no score" {
+  lines = lines_of(draw(game_of(lane(), [:wait]), 5))
+  expect not lines.any(line => line.starts_with("Saved") or line == "Par!")
 }
 
 test "the circle around a chewing listener doesn't strike out their badge" {

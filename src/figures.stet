@@ -3,7 +3,7 @@ import markup
 import math { pi, tau }
 import ./lettering { Style }
 import ./pen { Ink, Pen, Point, box, polar, ring, xy }
-import ./village { Corner }
+import ./village { Corner, initial }
 
 const outline = 14.0
 const shake = 4.0
@@ -152,11 +152,31 @@ pub fn wall(seed: Int) -> Html {
   pen.finish()
 }
 
-pub fn roof(seed: Int, corner: Corner, label: Str) -> Html {
+fn roof_ink(corner: Corner) -> Ink {
   inks: [Ink] = [:red, :blue, :orange, :purple, :green]
+  inks[corner % 5]
+}
+
+pub fn roof(seed: Int, corner: Corner, label: Str) -> Html {
   var pen = Pen.new(seed, shake)
-  pen.polygon([xy(-150, -98), xy(-84, -222), xy(84, -222), xy(150, -98)], inks[corner % 5], outline)
+  pen.polygon([xy(-150, -98), xy(-84, -222), xy(84, -222), xy(150, -98)], roof_ink(corner), outline)
   lettering.write(edit pen, label, xy(0, -162), Style { height: 68, ink: :white, weight: 4.8 })
+  pen.finish()
+}
+
+// This roof is steeper, so that its initial can be read in a long row. Nobody's is just an outline.
+pub fn small_roof(seed: Int, owner: Corner?) -> Html {
+  var pen = Pen.new(seed, shake)
+  fill: Ink = if owner is some(corner) { roof_ink(corner) } else { :clear }
+  pen.polygon([xy(-90, 66), xy(-56, -66), xy(56, -66), xy(90, 66)], fill, 11)
+  if owner is some(corner) {
+    lettering.write(edit pen, initial(corner), xy(0, 0), Style {
+      height: 80,
+      ink: :white,
+      weight: 4.4,
+    })
+  }
+
   pen.finish()
 }
 

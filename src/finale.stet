@@ -5,6 +5,7 @@ import ./game { Game }
 import ./lettering { Style }
 import ./pen { Pen, Point, ring, xy }
 import ./scene
+import ./score
 import ./village { Corner, initial }
 
 pub fn draw(game: Game, size: Point) -> Html {
@@ -22,26 +23,29 @@ pub fn draw(game: Game, size: Point) -> Html {
 fn draw_victory(edit pen: Pen, game: Game, size: Point) {
   middle = size.x / 2
   speaker = game.panels[game.panels.size - 2].position.word
-  pen.place(figures.starburst(1, xy(470, 400), :pink), xy(middle, 370))
-
-  draw_sea(edit pen, size, level: 600)
+  pen.place(figures.starburst(1, xy(470, 400), :pink), xy(middle, 320))
+  if game.is_won_at_par() { score.draw_confetti(edit pen, size) }
+  draw_sea(edit pen, size, level: 480)
 
   // A wide panel has room for two of the other eaters.
   if is_wide(size) {
     for i, eater in eaters(game).filter(eater => eater != speaker).last_items(2) {
-      draw_stranded(edit pen, game, eater, xy(middle + if i == 0 { -680 } else { 720 }, 700), :glad)
+      draw_stranded(edit pen, game, eater, xy(middle + if i == 0 { -680 } else { 720 }, 570), :glad)
     }
   }
 
-  pen.place(figures.head(1, looks(game, speaker), :shouting), xy(middle - 240, 450), 1.6, 8)
-  pen.place(figures.pot(1, is_cooking: false), xy(middle + 230, 490), 1.1)
-  pen.place(figures.bubble(1, "Stop, little pot!", mouth: xy(-150, 410)), xy(middle, 130), 0.75, -3)
-  lettering.write(edit pen, "Zzz", xy(middle + 365, 290), Style {
+  pen.place(figures.head(1, looks(game, speaker), :shouting), xy(middle - 275, 370), 1.4, 8)
+  pen.place(figures.pot(1, is_cooking: false), xy(middle + 275, 395), 0.95)
+  pen.place(figures.bubble(1, "Stop, little pot!", mouth: xy(-215, 365)), xy(middle, 105), 0.72, -3)
+  lettering.write(edit pen, "Zzz", xy(middle + 385, 235), Style {
     height: 44,
     ink: :white,
     halo: :black,
     tilt: -25,
   })
+
+  if game.is_won_at_par() { score.draw_cheer(edit pen, xy(middle - 10, 455)) }
+  score.draw_board(edit pen, game, size)
 }
 
 fn draw_defeat(edit pen: Pen, game: Game, size: Point) {

@@ -62,7 +62,7 @@ pub fn full_mouths(picture: Picture) -> Int { cheeks(picture).size / 2 }
 pub fn expect_close_up(picture: Picture, game: Model, holder: Int) -> List<Int> {
   expect_speech(picture, game, holder)
   var shown = List<Int>()
-  for roof in picture.labels.filter(label => label.text.size == 1) {
+  for roof in picture.labels.filter(label => label.text.size == 1 and not is_small(label)) {
     corner = Int(roof.text[0] - 'A')
     seat = roof.at + xy(-15, -130)
     expect layers_at(picture, seat).any(ink => ink is :peach | :tan | :cocoa)
@@ -74,6 +74,38 @@ pub fn expect_close_up(picture: Picture, game: Model, holder: Int) -> List<Int> 
   expect game.is_won() or shown == [holder]
   expect full_mouths(picture) == shown.count(corner => game.is_full(corner))
   shown
+}
+
+fn is_small(initial: Label) -> Bool { initial.size.y < 50 }
+
+// A win's close-up has the score, and under it a row of roofs: one with each saved villager's
+// initial, and then an empty outline for each that the win fell short by.
+pub fn expect_score(close_up: Inset, game: Model, par: Int) {
+  picture = close_up.picture
+  saved = game.unburied()
+  [score] =
+    picture.labels.filter(label => label.text.starts_with("Saved")) else panic("there's one score")
+  expect score.text == "Saved {saved.size}. Par is {par}."
+  expect picture.labels.any(label => label.text == "Par!") == (saved.size == par)
+  expect picture.labels.filter(label => not picture.is_legible(label)).map(label => label.text)
+    == []
+
+  row = picture.shapes[score.layer..]
+  expect row.size == par
+  for place, roof in row {
+    expect close_up.view.has(roof.low - xy(8, 8)) and close_up.view.has(roof.high + xy(8, 8))
+    expect roof.low.y > score.at.y + score.size.y / 2 and roof.stroke == :black and roof.reach > 0
+    expect place == 0 or row[place - 1].high.x < roof.low.x
+    initials = picture.labels.filter(label => roof.surrounds(label.at))
+    if saved.get(place) is some(corner) {
+      expect initials is [initial]
+        and initial.text == game.roof(corner)[..1]
+        and initial.size.y >= 15
+      expect roof.fill is not :clear | :white
+    } else {
+      expect initials.is_empty() and roof.fill == :clear
+    }
+  }
 }
 
 // The bubble points at its speaker. It may cross a street, but mustn't hide more than a sixth of
