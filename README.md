@@ -8,6 +8,7 @@ the flood. Every game is drawn as an SVG comic in fat felt-tip.
 
     tmp/mouthful play 3                    # play village 3, and draw it in comic.svg
     tmp/mouthful solve 3 --out solved.svg  # print the moves that win it, and draw those
+    tmp/mouthful best 3                    # the same for the win that saves the most villagers
     printf 'eat L Q, tell B\ntell C\ntell D\n' | tmp/mouthful play 3   # lose in three turns
 
 Any 64-bit integer is a seed. When you play at a keyboard, the comic is redrawn after every turn, so
@@ -28,6 +29,10 @@ Each villager has an initial and a chewing time, as in `K2`. Type one turn on a 
 **`tell pot`**, from one of its neighbours, wins. You lose if the word is buried, or if no unburied
 route leads from it to the pot. The comic then marks the last panel where rescue was still possible,
 and the turn that you should have played. Type `undo` until you're back there, and try it.
+
+A win saves everyone who is still unburied, and a village's **par** is the most that any win saves.
+If you win below par, the comic marks the last chance for par in blue, and you can `undo` and try
+again. Type `best` to hear how many can still be saved, and what to play this turn.
 
 You can also type `hint`, `solve`, `undo`, `map`, `help` and `quit`.
 
@@ -74,13 +79,17 @@ only tested, and it takes a fraction of a second.
 Many tests compare the game with a separate, plain model, move by move, in small random villages
 and in seeded ones.
 - That the solver's list of moves is a shortest one.
+- That par is exact, that following `best` saves what it promised, and that the blue mark is on the
+  last panel from which par could be reached.
+- That ties between best wins go to the fewest moves, and then to the preferred move.
 - Reading what you type, and that the driver passes it on to the game, refused lines and undo too.
 - That a piped game stops at its first refused line, names it, and draws the turns before it.
-- That the driver reads on after a loss, and that undoing it leaves no trace in what's printed or
-  drawn.
+- That the driver reads on after a loss or a win below par, and that undoing either leaves no trace
+  in what's printed or drawn.
 - The text map and the comic. Tests read seeded games back from both: the streets, chewing times,
   buried houses, full mouths, free spoons and who has the word.
-- That the close-up shows villagers as the game left them.
+- That the close-up shows villagers as the game left them, and that a win's has the score, a roof for
+  each saved villager, an outline for each that it fell short by, and a cheer only at par.
 - That the bubble hides no street, and no shape, line or lettering spoils a roof's label, a chewing
   badge, the bubble or a caption.
 - That the arrow goes the way the word went, that each "Gulp" is beside whoever swallowed, and that
@@ -91,4 +100,5 @@ and in seeded ones.
   both of its ends are buried.
 - The red mark: that it's on the solver's panel and no other, that typing its advice saves the game,
   and that it circles just those whom the advice names.
+- The blue mark: the same, and that typing its advice keeps par in reach.
 - That the same seed and moves give the same comic.

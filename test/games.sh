@@ -18,6 +18,14 @@ for seed in $(seq 1 20) -9223372036854775808 9223372036854775807; do
   cmp solved.svg comic.svg
   expect_svg comic.svg
 
+  # The best win reaches par, and has no mark.
+  "$PROGRAM" best "$seed" --out best.svg > best 2> err
+  "$PROGRAM" play "$seed" --out played.svg < best > out 2> err
+  expect_text out "That's par!"
+  cmp best.svg played.svg
+  if grep -q 'Last chance' best.svg; then echo "seed $seed: a win at par is marked"; exit 1; fi
+  expect_svg best.svg
+
   # Keeping quiet at the last moment loses, and that moment is the one that's marked.
   { sed '$d' plan; echo wait; } | "$PROGRAM" play "$seed" > out 2> err
   expect_text out 'You lose.'
@@ -53,4 +61,5 @@ seed=3
 } > plan
 "$PROGRAM" play "$seed" < plan > out 2> err
 expect_text out 'Turn 207: Lutz tells the pot.'
+expect_text out 'Par was last possible in panel 2.'
 expect_svg comic.svg
