@@ -1,5 +1,7 @@
 // Searches for the best win. Like the solver, it just offers every move to the rules.
-import ./rules { Move, Position, step }
+part proofs/attempts
+
+import ./rules { Move, Position, played, saved_by, step, turns_in, wins }
 import ./solver
 import ./village { Village, distances_to }
 
@@ -26,31 +28,88 @@ fn is_better(a: Attempt, b: Attempt) -> Bool {
 
 // Returns the best win from a position, or none if no win saves `at_least` villagers.
 pub fn win(village: Village, start: Position, at_least: Int = 0) -> Win? {
+  claim if result is some(found) {
+    is_best(village, start, found.plan)
+      and found.saved == saved_by(village, start, found.plan)
+      and found.saved >= at_least
+  }
+
+  claim if result is none { falls_short(village, start, at_least) }
+
+  proof is_an_order()
   distances = distances_to(village.pot, village.neighbours)
   var waiting = Heap<Attempt>(), explored: Explored = Map()
   waiting.push(Attempt { position: start, standing: start.standing() }, is_better)
-  while waiting.pop(is_better) is some(attempt) {
-    if attempt.standing < at_least { break }
+  loop {
+    invariant is_heap(waiting.items(), is_better)
+    invariant every known in waiting.items() { is_true(village, start, known) }
+    invariant is_known(explored, waiting.items(), start, 0)
+    invariant misses_nothing(village, explored, waiting.items())
+
+    proof no_win_beats_them_all(village, start, explored, waiting.items())
+    spec was_waiting = waiting.items()
+    spec before = explored
+    attempt = try waiting.pop(is_better)
+    if attempt.standing < at_least { return none }
     if attempt.position.outcome is :won {
       return Win { saved: attempt.standing, plan: attempt.plan }
     }
 
-    if is_explored(explored, attempt.position, attempt.turns) { continue }
+    if explored.get(attempt.position) is some(fewest) and fewest <= attempt.turns {
+      proof nothing_is_forgotten(village, before, was_waiting, explored, waiting.items(), attempt)
+      continue
+    }
 
     explored[attempt.position] = attempt.turns
     moves = solver.in_order(solver.all_moves(), distances, attempt.position.word)
-    for next in attempts_after(village, attempt, moves) { waiting.push(next, is_better) }
+    wait_in_line(edit waiting, attempts_after(village, attempt, moves))
+    proof nothing_is_forgotten(village, before, was_waiting, explored, waiting.items(), attempt)
   }
-
-  none
 }
 
-fn is_explored(explored: Explored, position: Position, turns: Int) -> Bool {
-  explored.get(position) is some(fewest) and fewest <= turns
+// The plan wins, no win saves more, and none that saves as many has fewer turns.
+pub spec fn is_best(village: Village, start: Position, plan: [Move]) -> Bool {
+  wins(village, start, plan) and every moves: List<Move> {
+    if wins(village, start, moves) {
+      saved_by(village, start, moves) < saved_by(village, start, plan)
+        or (saved_by(village, start, moves) == saved_by(village, start, plan)
+          and turns_in(moves) >= turns_in(plan))
+    }
+  }
+}
+
+// No win saves as many as `target`.
+pub spec fn falls_short(village: Village, start: Position, target: Int) -> Bool {
+  every moves: List<Move> {
+    if wins(village, start, moves) { saved_by(village, start, moves) < target }
+  }
+}
+
+fn wait_in_line(edit waiting: Heap<Attempt>, attempts: [Attempt]) {
+  proved require is_heap(waiting.items(), is_better)
+  claim is_heap(waiting.items(), is_better)
+  claim every known in waiting.items() { (old waiting).items().has(known) or attempts.has(known) }
+  claim every known in (old waiting).items() { waiting.items().has(known) }
+  claim every known in attempts { waiting.items().has(known) }
+
+  proof is_an_order()
+  for attempt in attempts { waiting.push(attempt, is_better) }
 }
 
 // Goes on from an attempt by each of the moves that the rules allow.
 fn attempts_after(village: Village, attempt: Attempt, moves: [Move]) -> List<Attempt> {
+  claim every move in moves {
+    if step(village, attempt.position, move) returns after {
+      is_reached(result, after, attempt.turns + Int(move is not :eat(_)))
+    }
+  }
+
+  claim every start: Position {
+    if is_true(village, start, attempt) {
+      every next in result { is_true(village, start, next) }
+    }
+  }
+
   var attempts = List<Attempt>()
   for rank, move in moves {
     position = step(village, attempt.position, move) catch _ { continue }

@@ -332,6 +332,18 @@ pub spec fn wins(village: Village, start: Position, moves: [Move]) -> Bool {
   played(village, start, moves) is some(end) and end.outcome is :won
 }
 
+// The number of villagers whose houses are unburied after some moves.
+pub spec fn saved_by(village: Village, start: Position, moves: [Move]) -> Int {
+  end = played(village, start, moves) else return 0
+  end.houses.count(house => not house.is_buried)
+}
+
+pub spec fn turns_in(moves: [Move]) -> Int { moves.count(move => move is not :eat(_)) }
+
+pub proof fn nobody_is_dug_out(village: Village, position: Position, move: Move) {
+  claim if step(village, position, move) returns after { after.standing() <= position.standing() }
+}
+
 // No village can be won without eating.
 pub proof fn nobody_wins_hungry(village: Village, moves: [Move]) {
   require every move in moves { move is not :eat(_) }
