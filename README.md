@@ -61,6 +61,13 @@ anything is printed or drawn.
   one panel and changes no other.
 - After a loss in a village that could be won, the solver picks an earlier panel. That panel can be
   won from, and no later one can.
+- In a village that can be won, par is exact: some game saves that many, and none saves more.
+- The best win from a position does win, and saves the number that comes with it. No other play
+  saves more, and none saves as many in fewer turns. The search misses no win.
+- After any of the best win's moves, the best win from there saves the same number, in just the
+  turns that were left. So following it turn by turn saves what it promised.
+- In a village that can be won, the search for par's last chance picks a panel. Par can be reached
+  from it, by the best win that's given as advice, and from no later one.
 - Until the game is won, the text for the bubble is the word exactly when its holder can speak.
 
 **The driver.**
@@ -79,8 +86,6 @@ only tested, and it takes a fraction of a second.
 Many tests compare the game with a separate, plain model, move by move, in small random villages
 and in seeded ones.
 - That the solver's list of moves is a shortest one.
-- That par is exact, that following `best` saves what it promised, and that the blue mark is on the
-  last panel from which par could be reached.
 - That ties between best wins go to the fewest moves, and then to the preferred move.
 - Reading what you type, and that the driver passes it on to the game, refused lines and undo too.
 - That a piped game stops at its first refused line, names it, and draws the turns before it.
@@ -100,5 +105,6 @@ and in seeded ones.
   both of its ends are buried.
 - The red mark: that it's on the solver's panel and no other, that typing its advice saves the game,
   and that it circles just those whom the advice names.
-- The blue mark: the same, and that typing its advice keeps par in reach.
+- The blue mark: that only a win below par has one, that it's on the panel that the search picked,
+  that typing its advice keeps par in reach, and that it circles just those whom the advice names.
 - That the same seed and moves give the same comic.

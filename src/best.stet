@@ -78,6 +78,28 @@ pub spec fn is_best(village: Village, start: Position, plan: [Move]) -> Bool {
   }
 }
 
+// Following the best win keeps its promise. A game that makes the first `count` moves of the best
+// win, and then the best win from there, saves just as many in just as many turns. So asking again
+// after each turn brings the promised win one turn nearer.
+pub proof fn keeps_its_promise(
+  village: Village,
+  start: Position,
+  plan: List<Move>,
+  followed: List<Move>,
+  count: Int,
+  here: Position,
+) {
+  require 0 <= count <= plan.size and count <= followed.size and followed[..count] == plan[..count]
+  require is_best(village, start, plan) and played(village, start, plan[..count]) == here
+  require is_best(village, here, followed[count..])
+  claim saved_by(village, here, followed[count..]) == saved_by(village, start, plan)
+  claim turns_in(followed[count..]) == turns_in(plan[count..])
+
+  plays_on(village, start, plan, count, here)
+  plays_on(village, start, followed, count, here)
+  prove wins(village, here, plan[count..]) and wins(village, start, followed)
+}
+
 // No win saves as many as `target`.
 pub spec fn falls_short(village: Village, start: Position, target: Int) -> Bool {
   every moves: List<Move> {

@@ -1,8 +1,8 @@
 // A game so far: the turns that have been played, and where they have led.
 part proofs/panels
 
-import ./best
-import ./rules { Move, Position, played, wins }
+import ./best { falls_short, is_best }
+import ./rules { Move, Position, played, saved_by, wins }
 import ./solver { is_hopeless }
 import ./village { Village }
 
@@ -18,6 +18,14 @@ pub type Game {
   claim @panels[0].moves.is_empty() and @panels[0].position == rules.opening(@village)
   claim is_turn_by_turn(@village, @panels)
   claim follows(@village, @panels[@panels.size - 1], @current) and are_orders(@current.moves)
+  claim is_par(@village, @par)
+
+// No game saves more, and some game saves that many, unless none wins.
+spec fn is_par(village: Village, par: Int) -> Bool {
+  opening = rules.opening(village)
+  falls_short(village, opening, par + 1)
+    and (is_hopeless(village, opening) or not falls_short(village, opening, par))
+}
 
 // Each panel after the first has one turn's moves, and is what they make of the panel before.
 spec fn is_turn_by_turn(village: Village, panels: [Panel]) -> Bool {
@@ -149,6 +157,19 @@ pub fn Game.last_rescue(self) -> Rescue? {
 
 // Returns the last panel from which par could still be reached, with the best win from there.
 pub fn Game.last_chance_for_par(self) -> Rescue? {
+  claim if result is some(chance) {
+    chance.panel < @panels.size
+      and is_best(@village, @panels[chance.panel].position, chance.plan)
+      and saved_by(@village, @panels[chance.panel].position, chance.plan) >= @par
+  }
+
+  claim every later in 0..@panels.size {
+    (result is some(chance) and later <= chance.panel)
+      or falls_short(@village, @panels[later].position, @par)
+  }
+
+  claim result is not none or is_hopeless(@village, rules.opening(@village))
+
   for panel in reverse 0..@panels.size {
     if best.win(@village, @panels[panel].position, at_least: @par) is some(win) {
       return Rescue { panel, plan: win.plan }

@@ -114,3 +114,13 @@ proof fn nothing_is_forgotten(
     }
   }
 }
+
+proof fn plays_on(village: Village, start: Position, moves: [Move], count: Int, here: Position) {
+  require 0 <= count <= moves.size and played(village, start, moves[..count]) == here
+  claim played(village, start, moves) == played(village, here, moves[count..])
+  claim turns_in(moves) == turns_in(moves[..count]) + turns_in(moves[count..])
+
+  if count < moves.size {
+    plays_on(village, start, moves[..moves.size - 1], count, here)
+  }
+}
