@@ -1,18 +1,22 @@
 # Notes
 
 ## Open questions
-None.
+- What should `--chew N` do with a village that can't be won at that pace? The ticket keeps the
+  seed's streets, pot and old woman, and the spec says that every seeded village can be won. Of seeds
+  0 to 499, 14 can't be with `--chew 2`, 69 with `--chew 3` and 157 with `--chew 4` (village 1 is
+  one). Village 766 can't be won with any N. For now the spec's rule wins, and such a game is
+  refused. It could instead get other streets, or be played with a warning if rule 3 were relaxed.
 
 ## What must always hold
 1. A villager can speak exactly when their mouth is empty and their house is unburied.
 2. Each turn the word passes to at most one neighbour, and the porridge spreads one street farther,
    except to a corner where someone is eating.
-3. Every seeded village can be won.
+3. Every seeded village can be won, with `--chew` too.
 4. No village can be won without eating.
 5. The solver plays by my rules. What it suggests wins when I type it, and when it says that there
    is no rescue, there is none.
 6. After a loss, the marked panel is the last one from which I could still have won.
-7. The same seed and the same moves give the same village and the same comic.
+7. The same seed, the same `--chew` or none, and the same moves give the same village and the same comic.
 8. A piped game that exits with 0 had no line refused.
 9. A loss, or a win below par, that I undo leaves no trace: the game and the comic are as if I'd
    never played that turn.
@@ -21,6 +25,9 @@ None.
 12. If I follow `best` turn by turn, I save the number that it promised, and no other play from there
     saves more.
 13. The blue mark is on the last panel from which I could still have reached par.
+14. With `--chew N`, every mouthful lasts exactly N turns.
+15. Without `--chew`, every seed gives the village, answers and comic that it gave before there was
+    such an option.
 
 ## Other rules
 - A village has two spoons, and an eater keeps one until they swallow.
@@ -29,7 +36,13 @@ None.
 - A village is a grid of 6 by 4 corners. The old woman is in the first column, at least seven
   streets from the pot, and the pot has more neighbours than there are spoons.
 - No village is won by rushing the word down a shortest route while its messengers eat as the
-  porridge reaches them. In the solver's answer, at least two messengers eat.
+  porridge reaches them. In the solver's answer, at least two messengers eat. Neither need be true
+  with `--chew`.
+- `--chew N` changes only a village's chewing times, and par, the advice and both marks go by the new
+  ones. The comic's line with the village's number then reads as in
+  `Village 3. Everyone chews for 4 turns.`
+- It's a wrong command line if N is missing or isn't 2, 3 or 4, or if the village can't be won with
+  it. The program names `--chew` on standard error, prints nothing else and saves no comic.
 - A win saves every villager who is unburied when the pot is told, chewing or not. A village's par is
   the most that any win of it saves. `play` gives it at the start, and a comic under its title.
 - The best win saves the most, then has the fewest turns, then the fewest moves. If two still tie,
