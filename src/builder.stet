@@ -30,6 +30,14 @@ pub fn build(seed: Int) -> Village {
   }
 }
 
+// Gives everyone the same chewing time. Returns none if the village couldn't then be won, which can
+// happen with a short time as well as a long one.
+pub fn at_pace(place: Village, time: ChewingTime) -> Village? {
+  paced = Village { ..place, chewing_times: [time; corner_count] }
+  if solver.solve(paced, opening(paced)) is none { return none }
+  paced
+}
+
 // Streets run both ways, and the old woman is in the first column, seven or more from the pot.
 spec fn is_well_laid_out(place: Village) -> Bool {
   village.run_both_ways(place.neighbours) and place.old_woman % columns == 0 and place.is_far(7)

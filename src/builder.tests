@@ -112,3 +112,25 @@ test "a rush wins on a plain lane, but not where the porridge outflanks the mess
 test "only those who eat and are told count as eating messengers" {
   expect eating_messengers([eat('C'), eat('H'), tell('B'), eat('C'), tell('C')]) == 1
 }
+
+test "a pace changes only the chewing times, and is refused just when the model finds no win" {
+  (place, time) = (samples.scribbled(each(0..30)), ChewingTime(each(2..=4)))
+  expected = samples.all_chewing_for(place, time)
+  if Model.new(expected).best_win() is none {
+    expect at_pace(place, time) is none
+  } else {
+    expect at_pace(place, time) == expected
+  }
+}
+
+test "a seeded village can be won at every pace, at some or at none, and never without eating" {
+  (seed, times) =
+    each<(Int, List<Int>)>((3, [2, 3, 4]), (1, [2, 3]), (4, [2]), (68, [3]), (766, []))
+  time = ChewingTime(each(2..=4))
+  paced = at_pace(build(seed), time)
+  expect (paced is not none) == times.has(time)
+  if paced is some(place) {
+    expect model.after(place, samples.winning_moves(place)) is some(end) and end.is_won()
+    expect not wins_hungry(Model.new(place), corner_count)
+  }
+}

@@ -27,6 +27,12 @@ pub fn village_of(roads: Str, pot: u8, chewing_time: ChewingTime = 2) -> Village
   }
 }
 
+// Returns a village with everyone's chewing time replaced, whether or not it can then be won.
+pub fn all_chewing_for(take place: Village, time: ChewingTime) -> Village {
+  for edit own in place.chewing_times { own = time }
+  place
+}
+
 // A-B-C-pot
 pub fn lane() -> Village { village_of("ABCD", pot: 'D') }
 
