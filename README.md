@@ -9,11 +9,17 @@ the flood. Every game is drawn as an SVG comic in fat felt-tip.
     tmp/mouthful play 3                    # play village 3, and draw it in comic.svg
     tmp/mouthful solve 3 --out solved.svg  # print the moves that win it, and draw those
     tmp/mouthful best 3                    # the same for the win that saves the most villagers
+    tmp/mouthful play 3 --chew 4           # village 3 again, with everyone chewing for 4 turns
     printf 'eat L Q, tell B\ntell C\ntell D\n' | tmp/mouthful play 3   # lose in three turns
 
 Any 64-bit integer is a seed. When you play at a keyboard, the comic is redrawn after every turn, so
 you can reload it in a browser and use it as your board. The driver also prints a map. When the
 moves come from a pipe or a file, the first line that's refused stops the game, with exit code 1.
+
+`--chew N`, before or after any command, makes everyone chew for N turns, where N is 2, 3 or 4. The
+streets, the pot and the old woman stay where the seed has them, and par and all advice go by the new
+pace. That can make a village easy enough to rush. It can also leave no way to win, as in village 1
+with `--chew 4`, and then the program says so and exits with 2. Try another N or another seed.
 
 ## How to play
 Each villager has an initial and a chewing time, as in `K2`. Type one turn on a line, as in

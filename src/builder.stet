@@ -32,7 +32,7 @@ pub fn build(seed: Int) -> Village {
 
 // Gives everyone the same chewing time. Returns none if the village couldn't then be won, which can
 // happen with a short time as well as a long one.
-pub fn at_pace(place: Village, time: ChewingTime) -> Village? {
+pub fn at_pace(take place: Village, time: ChewingTime) -> Village? {
   paced = Village { ..place, chewing_times: [time; corner_count] }
   if solver.solve(paced, opening(paced)) is none { return none }
   paced

@@ -8,11 +8,12 @@ import ./game { Game }
 import ./notation
 import ./rules { Move, Position }
 import ./solver
-import ./village { Village }
+import ./village { ChewingTime, Village }
 
 // Not With Your Mouth Full: get the word to the porridge pot before the village is buried.
 data Options {
-  out: cli.File?,  // where to save the comic, if not in comic.svg
+  out: cli.File?,      // where to save the comic, if not in comic.svg
+  chew: ChewingTime?,  // let everyone chew for N turns
   command: Command,
 }
 
@@ -21,19 +22,21 @@ type Command =
   | solve(seed: Int)  // print the moves that win
   | best(seed: Int)   // print the moves that save the most villagers
 
-Options is cli.Cli { out as "-o --out FILE", command as "COMMAND" }
+Options is cli.Cli {
+  out as "-o --out FILE", chew as "--chew N", command as "COMMAND"
+}
 
 // `stopped_at` is the number of the refused line that stopped a piped game.
 data Session { game: Game, stopped_at: Int? = none }
 
-fn play(seed: Int, out: Path) -> Session {
-  var game = Game.new(builder.build(seed)), input = io.stdin(), line_number = 0
+fn play(place: Village, save_comic: fn(Game) fails io.Error) -> Session {
+  var game = Game.new(place), input = io.stdin(), line_number = 0
   is_keyboard = Terminal.is_terminal(:input)
   Console.print(driver.greeting(game))
   while not game.is_won_at_par() {
     // Someone at a keyboard can keep the comic open, and use it as their board.
     if is_keyboard {
-      io.save(out, comic.draw(game, seed))
+      save_comic(game)
       io.write_stdout("turn {game.turn()}> ")
     }
 
@@ -55,8 +58,8 @@ fn play(seed: Int, out: Path) -> Session {
 }
 
 // Plays a whole game by the moves that a search finds, and prints them.
-fn show_win(seed: Int, search: fn(Village, Position) -> List<Move>?) -> Game {
-  var game = Game.new(builder.build(seed))
+fn show_win(place: Village, search: fn(Village, Position) -> List<Move>?) -> Game {
+  var game = Game.new(place)
   plan = search(game.village, game.position()) else panic("every village can be won")
   game.make(plan) catch _ { panic("the rules allow the solver's moves") }
   for line in notation.format_turns(game.village, plan) { Console.print(line) }
@@ -66,11 +69,21 @@ fn show_win(seed: Int, search: fn(Village, Position) -> List<Move>?) -> Game {
 fn best_plan(place: Village, start: Position) -> List<Move>? { best.win(place, start)?.plan }
 
 fn run(options: Options) -> u8 {
+  seed = match options.command {
+    :play(number) | :solve(number) | :best(number) => number
+  }
+
+  var place = builder.build(seed)
+  if options.chew is some(time) {
+    place = builder.at_pace(place, time)
+      else return io.report(2, "mouthful: village {seed} can't be won with --chew {time}")
+  }
+
   out: Path = options.out?.path() else "comic.svg"
-  (session, seed) = match options.command {
-    :play(seed) => (play(seed, out), seed)
-    :solve(seed) => (Session { game: show_win(seed, solver.solve) }, seed)
-    :best(seed) => (Session { game: show_win(seed, best_plan) }, seed)
+  session = match options.command {
+    :play(_) => play(place, game => io.save(out, comic.draw(game, seed)))
+    :solve(_) => Session { game: show_win(place, solver.solve) }
+    :best(_) => Session { game: show_win(place, best_plan) }
   }
 
   io.save(out, comic.draw(session.game, seed))
@@ -79,11 +92,28 @@ fn run(options: Options) -> u8 {
   io.report(1, "mouthful: stopped at line {line_number}")
 }
 
+// cli would take "play" for the N of `--chew play 3`, and then blame the 3 for not being a command.
+fn has_wrong_chew(words: [Text]) -> Bool {
+  for at, word in words {
+    (name, joined) = word.cut('=')
+    if name != "--chew" { continue }
+    value = joined else words.get(at + 1) else return true
+    number = value.to_int() else return true
+    if ChewingTime.of(number) is none { return true }
+  }
+
+  false
+}
+
 fn main() -> u8 {
   // A piped game that exits with 0 had no line that wasn't understood, and no forbidden move.
   claim if result == 0 {
     Terminal.is_terminal(:input) returned true
       or (notation.parse never failed and Game.make never failed)
+  }
+
+  if has_wrong_chew(Env.args().map(word => "{word}")) {
+    return cli.report(cli.invalid("mouthful", "--chew needs 2, 3 or 4 after it"))
   }
 
   options = cli.read<Options>("mouthful") catch e { return cli.report(e) }
