@@ -18,8 +18,9 @@ moves come from a pipe or a file, the first line that's refused stops the game, 
 
 `--chew N`, before or after any command, makes everyone chew for N turns, where N is 2, 3 or 4. The
 streets, the pot and the old woman stay where the seed has them, and par and all advice go by the new
-pace. That can make a village easy enough to rush. It can also leave no way to win, as in village 1
-with `--chew 4`, and then the program says so and exits with 2. Try another N or another seed.
+pace, which the comic gives under its title. A village may then be easy enough to rush. It may also
+have no way to win, as village 1 has none with `--chew 4`, and then the program says so and exits
+with 2. Try another N or another seed.
 
 ## How to play
 Each villager has an initial and a chewing time, as in `K2`. Type one turn on a line, as in

@@ -8,7 +8,7 @@ import ./notation
 import ./pen { Ink, Pen, Point, box, xy }
 import ./scene { View }
 import ./story
-import ./village { Corner }
+import ./village { ChewingTime, Corner }
 
 const panels_across = 2
 const gutter = 44.0
@@ -33,10 +33,11 @@ fn last_chance(game: Game) -> (Goal, Rescue)? {
   none
 }
 
-pub fn draw(game: Game, seed: Int) -> Text {
+// `pace` is the chewing time that the player chose for everyone, if they did.
+pub fn draw(game: Game, seed: Int, pace: ChewingTime? = none) -> Text {
   marked = last_chance(game)
   var pen = Pen.new(seed, shake: 3)
-  draw_title(edit pen, game, seed)
+  draw_title(edit pen, game, seed, pace)
   for number in 0..game.panels.size {
     drawing = if marked is some((goal, chance)) and chance.panel == number {
       marked_panel(game, goal, chance)
@@ -76,7 +77,7 @@ fn panel_origin(number: Size) -> Point {
   xy(gutter, title_height) + place.times(panel_size + xy(gutter, gutter))
 }
 
-fn draw_title(edit pen: Pen, game: Game, seed: Int) {
+fn draw_title(edit pen: Pen, game: Game, seed: Int, pace: ChewingTime?) {
   middle = page_width / 2
   lettering.write(edit pen, "Not with your mouth full", xy(middle, 88), Style {
     height: 58,
@@ -86,9 +87,14 @@ fn draw_title(edit pen: Pen, game: Game, seed: Int) {
   })
 
   lettering.write(edit pen, story.par(game), xy(middle, 176), Style { height: 30, ink: :blue })
+  chewing = match pace {
+    some(time) => "Everyone chews for {time} turns."
+    none => "Each roof shows an initial and a chewing time."
+  }
+
   lettering.write_within(
     edit pen,
-    "Village {seed}. Each roof shows an initial and a chewing time.",
+    "Village {seed}. {chewing}",
     xy(middle, 230),
     page_width - 640,
     Style { height: 22, ink: :brown },

@@ -103,7 +103,18 @@ test "each panel of a seeded village reads back as the game, whether won, lost o
   // gets the close-up, and in 76 a lump of porridge comes near a dry house. In 104 a red circle
   // crosses a short street to the pot, and in 623 a badge lies between the arrow and the bubble.
   seed = each(0, 1, 2, 3, 4, 5, 6, 7, 8, 9, 11, 25, 31, 76, 104, 623)
-  place = builder.build(seed)
+  expect_games_read_back(builder.build(seed), seed, pace: none)
+}
+
+test "each panel reads back as the game when everyone chews for the same time" {
+  set_time_limit(120s)
+
+  // At 4 turns a mouthful, the best win of 859 takes 17 turns.
+  (seed, time) = (each(0, 2, 3, 8, 10, 859), ChewingTime(each(2..=4)))
+  expect_games_read_back(samples.all_chewing_for(builder.build(seed), time), seed, pace: time)
+}
+
+fn expect_games_read_back(place: Village, seed: Int, pace: ChewingTime?) {
   plan = samples.winning_moves(place)
   moves = each(
     plan,
@@ -112,7 +123,7 @@ test "each panel of a seeded village reads back as the game, whether won, lost o
     copy plan[..plan.size - 3],
   )
   game = game_of(place, moves)
-  sheet = svg.parse(draw(game, seed))
+  sheet = svg.parse(draw(game, seed, pace))
   turns = turns_of(place, moves)
   last = turns[turns.size - 1]
   expect sheet.insets.size == turns.size + Int(last.is_over())
@@ -378,7 +389,15 @@ test "the circle around a chewing listener doesn't strike out their badge" {
 
 test "the title can be read, however long the seed is" {
   seed = each(0, Int.min_value(), Int.max_value())
-  readback.expect_legible_page(svg.parse(draw(Game.new(lane()), seed)))
+  (pace, chewing) = each<(ChewingTime?, Str)>(
+    (none, "Each roof shows an initial and a chewing time."),
+    (2, "Everyone chews for 2 turns."),
+  )
+
+  // Everyone in the lane chews for 2 turns anyway, so only the player's choice can change the line.
+  sheet = svg.parse(draw(Game.new(lane()), seed, pace))
+  expect sheet.picture.labels[2].text == "Village {seed}. {chewing}"
+  readback.expect_legible_page(sheet)
 }
 
 fn solved_panel(seed: Int, number: Size) -> svg.Picture {

@@ -81,12 +81,12 @@ fn run(options: Options) -> u8 {
 
   out: Path = options.out?.path() else "comic.svg"
   session = match options.command {
-    :play(_) => play(place, game => io.save(out, comic.draw(game, seed)))
+    :play(_) => play(place, game => io.save(out, comic.draw(game, seed, options.chew)))
     :solve(_) => Session { game: show_win(place, solver.solve) }
     :best(_) => Session { game: show_win(place, best_plan) }
   }
 
-  io.save(out, comic.draw(session.game, seed))
+  io.save(out, comic.draw(session.game, seed, options.chew))
   io.print_error("The comic is in {out}")
   line_number = session.stopped_at else return 0
   io.report(1, "mouthful: stopped at line {line_number}")

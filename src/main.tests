@@ -363,6 +363,41 @@ test "a loss with --chew has its last chance" with scenarios {
   })
 }
 
+test "every command's comic gives the pace, under the title and on each roof" with scenarios {
+  (time, par) = each((2, 14), (3, 7), (4, 3))
+  with_tool(() => {
+    _ = run_command("{each("play", "solve", "best")} 3 --chew {time}")
+    svg = read_file("comic.svg") else panic("the comic is saved")
+    expect svg.contains("'Village 3. Everyone chews for {time} turns.'")
+    expect svg.contains("'Par is {par} of 23 villagers saved.'")
+    for initial in "ABCDEFGHIJKLMNOPQSTUVWX".chars {
+      for shown in 2..=4 { expect svg.contains("'{initial}{shown}'") == (shown == time) }
+    }
+  })
+}
+
+test "at a keyboard, the comic gives the pace before the first prompt" with scenarios {
+  with_tool(() => {
+    player = scenarios.start_command("play 3 --chew 4", has_terminal: true)
+    expect scenarios.becomes_true(1s, () => player.terminal_output().ends_with("turn 1> "))
+    expect read_file("comic.svg") is some(svg) and svg.contains("Everyone chews for 4 turns.")
+    player.type_text("quit\n")
+    expect player.wait_for_exit(1s) == 0
+  })
+}
+
+test "both of the comic's marks go by --chew" with scenarios {
+  // At his own pace, Lutz would be buried on the third turn of the first game.
+  (command, lines, banner) = each<(Str, Text, Str)>(
+    ("play 3 --chew 4", "{loss_of_3}tell J\ntell K\n", "Last chance! Next: eat L, tell K"),
+    ("solve 8 --chew 2", "", "Last chance for par! Next: eat Q, tell A"),
+  )
+  with_tool(() => {
+    expect run_command(command, input: lines).exit_code == 0
+    expect read_file("comic.svg") is some(svg) and svg.contains("'{banner}'")
+  })
+}
+
 test "a wrong or missing N exits with 2, names --chew and saves no comic" with scenarios {
   command = each("play", "solve", "best")
   option = "--chew" + each(" 1", " 5", " 0", " -3", " 259", " 3.0", " x", "=", "", "=9 --chew 3")

@@ -328,8 +328,9 @@ pub fn marks(page: Page) -> List<Mark> {
     banners = page.picture.labels.filter(label => foot.has(label.at))
 
     // The only other such line in a scene is Veit's tuft of hair, which is much wider than it's
-    // tall.
-    circles = outlines(inset.picture).filter(line => line.area.size.y > 0.8 * line.area.size.x)
+    // tall. A close-up may have confetti, which is under 30 long.
+    circles =
+      outlines(inset.picture).filter(line => line.area.size.y > max(30.0, 0.8 * line.area.size.x))
     circled = corners.filter(corner => circles.any(circle => circle.area.has(spot(corner))))
     frames = outlines(page.picture).filter(line => line.area.has(low) and line.area.has(low + size))
     inks = (circles + frames).map(line => line.ink)
