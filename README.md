@@ -77,6 +77,13 @@ anything is printed or drawn.
   from it, by the best win that's given as advice, and from no later one.
 - Until the game is won, the text for the bubble is the word exactly when its holder can speak.
 
+**One chewing time.** These proofs begin with an N that has been read from the command line.
+- Giving a village the pace N sets every chewing time to N, and leaves its streets, its pot and its
+  old woman alone. It's refused exactly when no list of moves would then win.
+- A game is only begun in a village that can be won, and with `--chew N`, only in one where every
+  chewing time is N.
+- In such a village, every mouthful lasts exactly N turns, unless the pot is told first.
+
 **The driver.**
 - If a piped game exits with 0, no line was turned down by the code that reads moves, or by the
   rules.
@@ -88,6 +95,7 @@ only tested, and it takes a fraction of a second.
   a village which passes has both, that she's in its first column and that its streets run both ways.
 - The pot has more neighbours than there are spoons, no rush wins, and at least two messengers eat
   in the solver's answer. That these checks are right is only tested, on over a hundred seeds.
+  The last two go by the seed's own chewing times, and needn't hold with `--chew`.
 
 ## What's only tested
 Many tests compare the game with a separate, plain model, move by move, in small random villages
@@ -115,3 +123,6 @@ and in seeded ones.
 - The blue mark: that only a win below par has one, that it's on the panel that the search picked,
   that typing its advice keeps par in reach, and that it circles just those whom the advice names.
 - That the same seed and moves give the same comic.
+- Reading `--chew`, that a wrong or refused N exits with 2 and saves no comic, and that the map and
+  the comic show the pace.
+- That without `--chew`, the answers and comics of twenty seeds are as they were before that option.

@@ -33,6 +33,20 @@ pub fn build(seed: Int) -> Village {
 // Gives everyone the same chewing time. Returns none if the village couldn't then be won, which can
 // happen with a short time as well as a long one.
 pub fn at_pace(take place: Village, time: ChewingTime) -> Village? {
+  claim if result is some(found) {
+    found.neighbours == place.neighbours
+      and found.pot == place.pot
+      and found.old_woman == place.old_woman
+      and every own in found.chewing_times { own == time }
+  }
+
+  // Nobody is given a village that can't be won, or denied one that can.
+  claim if result is some(found) { not is_hopeless(found, opening(found)) }
+  claim if result is none {
+    denied = Village { ..place, chewing_times: [time; corner_count] }
+    is_hopeless(denied, opening(denied))
+  }
+
   paced = Village { ..place, chewing_times: [time; corner_count] }
   if solver.solve(paced, opening(paced)) is none { return none }
   paced

@@ -69,6 +69,14 @@ fn show_win(place: Village, search: fn(Village, Position) -> List<Move>?) -> Gam
 fn best_plan(place: Village, start: Position) -> List<Move>? { best.win(place, start)?.plan }
 
 fn run(options: Options) -> u8 {
+  // A game is only begun in a village that can be won, and at the pace that was asked for.
+  claim before Game.new(begun) {
+    not solver.is_hopeless(begun, rules.opening(begun))
+      and if options.chew is some(asked) {
+        every own in begun.chewing_times { own == asked }
+      }
+  }
+
   seed = match options.command {
     :play(number) | :solve(number) | :best(number) => number
   }

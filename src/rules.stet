@@ -344,6 +344,29 @@ pub proof fn nobody_is_dug_out(village: Village, position: Position, move: Move)
   claim if step(village, position, move) returns after { after.standing() <= position.standing() }
 }
 
+// Where everyone has the same chewing time, every mouthful lasts exactly that many turns. Whatever
+// is played after the order to eat, the mouth is full until the last of them has ended, and then
+// it's empty. Only a win, which stops the clock, can come first.
+pub proof fn every_mouthful_lasts(
+  village: Village,
+  time: Int,
+  before: Position,
+  eater: Corner,
+  fed: Position,
+  moves: [Move],
+) {
+  require every own in village.chewing_times { own == time }
+  require step(village, before, :eat(eater)) returns after and after == fed
+  require turns_in(moves) < time or (turns_in(moves) == time and moves.last() is not some(:eat(_)))
+  claim if played(village, fed, moves) is some(end) and end.outcome is not :won {
+    end.houses[eater].mouthful == time - turns_in(moves)
+  }
+
+  if not moves.is_empty() {
+    every_mouthful_lasts(village, time, before, eater, fed, moves[..moves.size - 1])
+  }
+}
+
 // No village can be won without eating.
 pub proof fn nobody_wins_hungry(village: Village, moves: [Move]) {
   require every move in moves { move is not :eat(_) }
