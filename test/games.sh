@@ -63,3 +63,27 @@ seed=3
 expect_text out 'Turn 207: Lutz tells the pot.'
 expect_text out 'Par was last possible in panel 2.'
 expect_svg comic.svg
+
+# At each pace, what a search prints wins in the driver, and both draw the same comic. Village 859
+# takes 17 turns at the slowest.
+for seed in 3 8 859; do
+  for time in 2 3 4; do
+    for search in solve best; do
+      "$PROGRAM" --chew "$time" "$search" "$seed" --out found.svg > plan 2> err
+      "$PROGRAM" play "$seed" --chew "$time" < plan > out 2> err
+      expect_text out 'You win!'
+      cmp found.svg comic.svg
+    done
+
+    expect_text out "That's par!"
+    expect_text comic.svg "Village $seed. Everyone chews for $time turns."
+    expect_svg comic.svg
+  done
+done
+
+# Without --chew, nothing has changed. The checksum is from the last version that had no such option.
+for seed in $(seq 1 20); do
+  printf 'hint\nbest\nsolve\n' | "$PROGRAM" play "$seed" 2> err
+  cat comic.svg
+done > usual
+[ "$(cksum < usual)" = '2896571796 31104604' ] || { echo "a village, answer or comic has changed"; exit 1; }
