@@ -44,10 +44,13 @@ again. Type `best` to hear how many can still be saved, and what to play this tu
 You can also type `hint`, `solve`, `undo`, `map`, `help` and `quit`.
 
 ## What's proved
-**The rules.** `step` in src/rules.stet is the only way for the driver or the solver to make a move.
+The proofs cover what the program works out. Reading your command line and moves, and printing or
+drawing the answers, are only tested.
+
+**The rules.** The driver and the solver make every move by the same rules, in src/rules.stet.
 - A game opens with only the pot's corner buried, every mouth empty and the word at the old woman's.
-- A villager can pass the word to an unburied neighbour, or to the pot next door, exactly when their
-  own mouth is empty and their house is unburied. The word moves in no other way.
+- Whoever has the word can pass it to an unburied neighbour, or to the pot next door, exactly when
+  their own mouth is empty and their house is unburied. The word moves in no other way.
 - A villager may eat exactly when their house is unburied, their mouth is empty, there's porridge
   next door and a spoon is free. That fills their mouth for their chewing time, and nobody else's.
   No more than two ever chew at once, and nobody is buried while they chew.
@@ -58,41 +61,38 @@ You can also type `hint`, `solve`, `undo`, `map`, `help` and `quit`.
   until the game is over, and can do nothing after that.
 - No village can be won without eating.
 
-**The solver and the panels.** These proofs begin with moves that have been read, and stop before
-anything is printed or drawn.
+**The solver and the panels.**
 - The solver's moves win, and when it finds no rescue, no list of moves wins.
 - After any mix of moves, refusals and undo, panel 0 is the opening, and each later panel is what
   one turn's moves make of the panel before.
 - A line's moves are all recorded if the rules allow them, and otherwise nothing changes. Undo takes
   back this turn's orders, or else the last turn, and nothing more. A turn, even a losing one, adds
   one panel and changes no other.
-- After a loss in a village that could be won, the solver picks an earlier panel. That panel can be
-  won from, and no later one can.
-- In a village that can be won, par is exact: some game saves that many, and none saves more.
-- The best win from a position does win, and saves the number that comes with it. No other play
-  saves more, and none saves as many in fewer turns. The search misses no win.
-- After any of the best win's moves, the best win from there saves the same number, in just the
-  turns that were left. So following it turn by turn saves what it promised.
-- In a village that can be won, the search for par's last chance picks a panel. Par can be reached
-  from it, by the best win that's given as advice, and from no later one.
+- After a loss, the solver finds the last panel from which you could still have won.
+- Par is exact: some win saves that many, and none saves more.
+- If you can still win, `best` finds a win, and it saves the number promised. No other win saves
+  more, and none saves as many in fewer turns.
+- If you follow `best` and ask again each turn, you still save that number, and win just as soon.
+- The solver finds the last panel from which you could still have reached par, and the best win from
+  there.
 - Until the game is won, the text for the bubble is the word exactly when its holder can speak.
 
-**One chewing time.** These proofs begin with an N that has been read from the command line.
-- Giving a village the pace N sets every chewing time to N, and leaves its streets, its pot and its
-  old woman alone. It's refused exactly when no list of moves would then win.
-- A game is only begun in a village that can be won, and with `--chew N`, only in one where every
-  chewing time is N.
-- In such a village, every mouthful lasts exactly N turns, unless the pot is told first.
+**One chewing time.**
+- Every game begins in a village that can be won, with or without `--chew`.
+- With `--chew N`, every mouthful lasts exactly N turns, unless the game ends first.
+- Changing a village's pace leaves its streets, its pot and its old woman alone, and is refused
+  exactly when the village couldn't then be won. That the command does this to your seed's village,
+  and then plays it or reports the refusal, is only tested.
 
 **The driver.**
-- If a piped game exits with 0, no line was turned down by the code that reads moves, or by the
-  rules.
+- If a piped game exits with 0, every move that it read was understood and allowed. That doesn't
+  mean that you won, or that every line was read: it stops reading at `quit` or a win at par.
 
 ## What's checked on every run
 Villages are drawn from the seed until one passes the builder's checks. That this search ends is
 only tested, and it takes a fraction of a second.
-- The village can be won, and the old woman is at least seven streets from the pot. It's proved that
-  a village which passes has both, that she's in its first column and that its streets run both ways.
+- It's proved that a village which passes can be won, that its streets run both ways, and that the
+  old woman lives in its first column, at least seven streets from the pot.
 - The pot has more neighbours than there are spoons, no rush wins, and at least two messengers eat
   in the solver's answer. That these checks are right is only tested, on over a hundred seeds.
   The last two go by the seed's own chewing times, and needn't hold with `--chew`.
