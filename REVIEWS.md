@@ -35,3 +35,39 @@ README.md or NOTES.md names each of these, and each could hurt a player.
   newline, a repeated order, moves after the end, and a game at a terminal.
 - **Files.** A link, a dangling link, a folder, a missing folder, a full or closed output, unreadable
   input, and `best` piped into `play` with the same `--out`.
+
+## 2027-01-07, a second look
+No bug found. This review looked where the one above didn't, and its three questions are still open.
+
+### For the owner to decide
+1. **A mark can nearly hide the street that its advice needs.** In `play 3109`, type these turns, one
+   to a line: `eat R, wait` / `tell B` / `eat P, tell C` / `eat R, tell I` / `tell O` / `tell V` /
+   `eat R, tell W` / `tell X` / `eat W, wait` / `eat R, wait` / `eat W, wait` / `tell W` /
+   `eat W, wait`. In panel 12, the rescue goes from X to R, and a "Gulp" and two circles leave only a
+   stub of that street. It does still show, as README.md says, and only 6 of 36,214 streets came
+   close to that. Should a "Gulp" keep off the streets of a marked panel?
+2. **At a keyboard, one failed save ends the game.** Begin `play 3 --out k/c.svg`, remove the folder k,
+   and play a turn. The program gives the reason and exits with 1, as NOTES.md allows, and the moves
+   have to be typed again. Should it warn and read on?
+
+### What was tried
+- **The driver's words.** Captions, endings, who can be told, who is chewing, who is about to be buried
+  and free spoons all agreed with a separate model, over 6,035 turns of 734 games at mixed paces. The
+  games were picked to crowd eaters around the word. About twenty lines that look like moves, such as
+  `eat L L`, `eat L and Q` and telling oneself, were refused.
+- **What a browser paints.** Those games' comics are well-formed XML, and Chromium was asked what lies
+  on top in their 6,769 turn panels. Nothing covered a "Gulp", a badge, a caption, a banner or the
+  bubble's lettering. At most one of 12 points on an arrow's head was missed, and 3 of 16 on a roof's
+  label, which could still be read. Every street that should show beside an eater, the word or the
+  pot did. About thirty panels were also looked at, including the end of a 307-turn game.
+- **Without `--chew`,** against a build from before that ticket. `solve`, `best` and a random game with
+  advice and undo gave the same output and comic, byte for byte, on 400 seeds, half of them drawn from
+  all 64 bits.
+- **Stalling.** Each of 545 villages lets a game go on for ever. Stalling for 40 turns and then losing
+  took at most 0.3 s, as did `best`, `hint` and `solve` in the six with the most positions.
+- **The keyboard.** Ctrl-C, Ctrl-D in mid-line, a hang-up, stopping and resuming, a resize, a paste with
+  a typo in it, output through a pipe, and the comic deleted during a game. The comic had every
+  finished turn each time.
+- **Files and seeds.** Twelve runs saving one file at once left one whole comic. Also a private file, a
+  hard link, a named pipe (refused), /dev/null, /dev/stdout, names that are empty, 255 bytes long or
+  not UTF-8, and seeds such as `003`, `+3` and `0x10`.
