@@ -122,7 +122,6 @@ and in seeded ones.
   and that it circles just those whom the advice names.
 - The blue mark: that only a win below par has one, that it's on the panel that the search picked,
   that typing its advice keeps par in reach, and that it circles just those whom the advice names.
-- That the same seed and moves give the same comic.
+- That every seed keeps its village, and that the same seed and moves give the same comic.
 - Reading `--chew`, that a wrong or refused N exits with 2 and saves no comic, and that the map and
   the comic show the pace.
-- That without `--chew`, the answers and comics of twenty seeds are as they were before that option.

@@ -81,7 +81,9 @@ for seed in 3 8 859; do
   done
 done
 
-# Without --chew, nothing has changed. The checksum is from the last version that had no such option.
+# Every seed keeps its village. The checksum guards that for twenty seeds, along with the driver's
+# answers and the comic of each. Change it only when the words or the drawing are meant to change, and
+# then check first that the maps haven't.
 for seed in $(seq 1 20); do
   printf 'hint\nbest\nsolve\n' | "$PROGRAM" play "$seed" 2> err
   cat comic.svg
