@@ -97,6 +97,8 @@ test "a comic that can't be saved exits with 1" with scenarios {
   with_tool(() => {
     result = run_command("solve 3 -o nowhere/comic.svg")
     expect result.exit_code == 1 and result.stderr.contains("no such file or folder")
+    expect result.stdout == solution_of_3 and result.stderr.contains("nowhere/comic.svg")
+    expect read_file("nowhere/comic.svg") is none and read_file("comic.svg") is none
   })
 }
 
@@ -426,6 +428,82 @@ test "a village that can't be won at that pace is refused, and the last comic st
 test "--help gives --chew" with scenarios {
   with_tool(() => {
     expect run_command(each("--help", "play --help")).stdout.contains("--chew N")
+  })
+}
+
+// Each of these has all that one game prints.
+const loose_spelling: [u8] = embed "transcripts/loose_spelling.txt"
+const unknown_name: [u8] = embed "transcripts/unknown_name.txt"
+const smothered: [u8] = embed "transcripts/smothered.txt"
+
+test "a game can be typed in either case, by names or initials, with or without commas"
+    with scenarios {
+  with_tool(() => {
+    result = pipe(3, [
+      " HELP ",
+      "EAT Lutz quinn TELL Bram",
+      "tell cleo",
+      "eat Quinn,Veit,tell Dirk",
+      "tell j",
+      "eat q tell Piet",
+      "eat Dirk, tell Quinn",
+      "tell the pot",
+    ])
+    expect result.exit_code == 0 and result.stdout == loose_spelling.utf8_lossy()
+  })
+}
+
+test "the name of whoever would live at the pot's corner stops a piped game" with scenarios {
+  with_tool(() => {
+    expect pipe(3, ["eat L", "eat Rosa, tell B"]) == CommandResult {
+      exit_code: 1,
+      stdout: unknown_name.utf8_lossy(),
+      stderr: "The comic is in comic.svg\nmouthful: stopped at line 2\n",
+    }
+  })
+}
+
+test "whoever swallows beside the pot and then waits is buried with the word" with scenarios {
+  with_tool(() => {
+    to_lutz = "eat L Q, tell B\ntell C\neat L, tell D\neat K, tell J\neat L, tell K\ntell L\n"
+    result = run_command("play 3", input: "{to_lutz}eat L, wait\nwait\nwait\n")
+    expect result.exit_code == 0 and result.stdout == smothered.utf8_lossy()
+  })
+}
+
+test "the lowest seed is read as a seed, and not as an option" with scenarios {
+  with_tool(() => {
+    expect run_command("best -9223372036854775808") == CommandResult {
+      stdout: """
+        eat R, tell H
+        eat J, tell N
+        tell O
+        wait
+        eat R, tell U
+        eat N, tell P
+        tell Q
+        tell R
+        tell pot
+
+        """,
+      stderr: "The comic is in comic.svg\n",
+    }
+  })
+}
+
+test "a command isn't taken for the N of --chew" with scenarios {
+  with_tool(() => {
+    result = run_command("--chew play 3")
+    expect result.exit_code == 2 and result.stdout == ""
+    expect result.stderr.contains("--chew needs 2, 3 or 4") and read_file("comic.svg") is none
+  })
+}
+
+test "a refused pace reads no moves, and saves no comic" with scenarios {
+  with_tool(() => {
+    expect run_command("play 1 --chew 4", input: "hint\n")
+      == CommandResult { exit_code: 2, stderr: "mouthful: village 1 can't be won with --chew 4\n" }
+    expect read_file("comic.svg") is none
   })
 }
 
