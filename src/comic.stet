@@ -2,7 +2,7 @@
 import markup
 import ./figures
 import ./finale
-import ./game { Game, Rescue }
+import ./game { Game, Goal, LastChance }
 import ./lettering { Style }
 import ./notation
 import ./pen { Ink, Pen, Point, box, xy }
@@ -20,27 +20,14 @@ const page_width = F64(panels_across) * (panel_size.x + gutter) + gutter
 // The picture asks to be shown at this much of its drawn size, so that it fits on a screen.
 const page_scale = 0.7
 
-// What a marked panel was the last chance for.
-table Goal | ink: Ink | warning: Str {
-  rescue   | :red     | "Last chance!"
-  par      | :blue    | "Last chance for par!"
-}
-
-// Returns the panel to mark in a game that's lost, or won below par.
-fn last_chance(game: Game) -> (Goal, Rescue)? {
-  if game.position().is_lost() { return (:rescue, try game.last_rescue()) }
-  if game.is_won() and not game.is_won_at_par() { return (:par, try game.last_chance_for_par()) }
-  none
-}
-
 // `pace` is the chewing time that the player chose for everyone, if they did.
 pub fn draw(game: Game, seed: Int, pace: ChewingTime? = none) -> Text {
-  marked = last_chance(game)
+  marked = if game.missed_goal() is some(goal) { game.last_chance(goal) } else { none }
   var pen = Pen.new(seed, shake: 3)
   draw_title(edit pen, game, seed, pace)
   for number in 0..game.panels.size {
-    drawing = if marked is some((goal, chance)) and chance.panel == number {
-      marked_panel(game, goal, chance)
+    drawing = if marked is some(chance) and chance.panel == number {
+      marked_panel(game, chance)
     } else {
       turn_panel(game, number, view_of(game, number), scene.draw(game, number, circled: []))
     }
@@ -165,26 +152,33 @@ fn draw_framed(edit pen: Pen, picture: Html, view: View, size: Point, caption: S
   pen.polygon(box(xy(1, 0), size + xy(-1, caption_height - 1)), :clear, 12)
 }
 
+// Returns a mark's ink, and how its banner begins.
+table mark_for(goal: Goal) -> (Ink, Str) {
+  :rescue => (:red, "Last chance!")
+  :par    => (:blue, "Last chance for par!")
+}
+
 // Marks a panel with the turn that should have come next.
-fn marked_panel(game: Game, goal: Goal, rescue: Rescue) -> Html {
-  turn = notation.format_turns(game.village, rescue.plan)[0]
+fn marked_panel(game: Game, chance: LastChance) -> Html {
+  (ink, warning) = mark_for(chance.goal)
+  turn = notation.format_turns(game.village, chance.plan)[0]
   var circled = List<Corner>()
-  for move in rescue.plan {
+  for move in chance.plan {
     if move is :eat(corner) | :tell(corner) { circled.push(corner) }
     if move is not :eat(_) { break }
   }
 
-  var pen = Pen.new(rescue.panel, shake: 5)
+  var pen = Pen.new(chance.panel, shake: 5)
   border = box(xy(-12, -12), panel_size + xy(12, 12))
-  pen.zigzag(border + border + [border[0]], goal.ink, 16)
-  picture = scene.draw(game, rescue.panel, circled, goal.ink)
-  pen.add(turn_panel(game, rescue.panel, scene.whole, picture))
+  pen.zigzag(border + border + [border[0]], ink, 16)
+  picture = scene.draw(game, chance.panel, circled, ink)
+  pen.add(turn_panel(game, chance.panel, scene.whole, picture))
 
   bottom = panel_size.y
-  pen.polygon(box(xy(30, bottom - 22), xy(panel_size.x - 30, bottom + 34)), goal.ink, 7)
+  pen.polygon(box(xy(30, bottom - 22), xy(panel_size.x - 30, bottom + 34)), ink, 7)
   lettering.write_within(
     edit pen,
-    "{goal.warning} Next: {turn}",
+    "{warning} Next: {turn}",
     xy(panel_size.x / 2, bottom + 6),
     panel_size.x - 110,
     Style { height: 29, ink: :white, weight: 4.6 },

@@ -1,7 +1,7 @@
 // Answers what a player types. It uses no ports, so main does the reading and printing.
 import ./best
 import ./board
-import ./game { Game, Rescue }
+import ./game { Game, Goal }
 import ./notation
 import ./rules { Move }
 import ./solver
@@ -74,29 +74,29 @@ fn make_moves(edit game: Game, moves: [Move]) -> Reply {
 fn scene(game: Game) -> Text {
   drawing = "\n{board.draw(game.village, game.position())}\n\n"
   ending = story.ending(game) else return drawing + board.summary(game.village, game.position())
-  if game.position().is_lost() {
-    "{drawing}{ending} You lose.\n{last_chance(game)}\n{offer}"
-  } else {
-    "{drawing}{ending} You win!\n{score(game)}"
-  }
+  result = "{drawing}{ending} {score(game)}"
+  goal = game.missed_goal() else return result
+  "{result}\n{advice(game, goal)}\n{offer}"
 }
 
 fn score(game: Game) -> Text {
-  saved = game.position().standing()
-  if game.is_won_at_par() { return "You saved {saved}. That's par!" }
-  chance = game.last_chance_for_par() else panic("par can be reached from the opening")
-  "You saved {saved}, and par is {game.par}.\n{advice(game, "Par", chance)}\n{offer}"
+  if game.position().is_lost() { return "You lose." }
+  win = "You win!\nYou saved {game.position().standing()}"
+  if game.is_won_at_par() { "{win}. That's par!" } else { "{win}, and par is {game.par}." }
 }
 
-fn too_late(game: Game) -> Text { "Nothing can save the village now. {last_chance(game)}" }
+fn too_late(game: Game) -> Text { "Nothing can save the village now. {advice(game, :rescue)}" }
 
-fn last_chance(game: Game) -> Text {
-  rescue = game.last_rescue() else return "Rescue was never possible."
-  advice(game, "Rescue", rescue)
+table title(goal: Goal) -> Str {
+  :rescue => "Rescue"
+  :par    => "Par"
 }
 
-fn advice(game: Game, goal: Str, chance: Rescue) -> Text {
-  "{goal} was last possible in panel {chance.panel}. Turn {chance.panel + 1} could have been: {first_turn(game, chance.plan)}"
+// Gives the last chance for a goal, and the turn that would have taken it.
+fn advice(game: Game, goal: Goal) -> Text {
+  chance = game.last_chance(goal) else return "{title(goal)} was never possible."
+  turn = "Turn {chance.panel + 1} could have been: {first_turn(game, chance.plan)}"
+  "{title(goal)} was last possible in panel {chance.panel}. {turn}"
 }
 
 fn first_turn(game: Game, plan: [Move]) -> Text { notation.format_turns(game.village, plan)[0] }

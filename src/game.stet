@@ -126,11 +126,29 @@ pub fn Game.undo(edit self) -> Bool {
   true
 }
 
-// Where a game or its par was thrown away, and moves that would have won it from there.
-pub data Rescue { panel: Size, plan: List<Move> }
+// What a player can still hope for: to rescue the village at all, or to reach its par.
+pub type Goal = rescue | par
+
+// The last panel from which a goal could be reached, and moves that reach it from there.
+pub data LastChance { goal: Goal, panel: Size, plan: List<Move> }
+
+// Returns what a finished game has missed. It's none while the game goes on, and after a win at
+// par.
+pub fn Game.missed_goal(self) -> Goal? {
+  if @position().is_lost() { return :rescue }
+  if @is_won() and not @is_won_at_par() { :par } else { none }
+}
+
+// Returns none if the village could never be won.
+pub fn Game.last_chance(self, goal: Goal) -> LastChance? {
+  match goal {
+    :rescue => @last_rescue()
+    :par => @last_chance_for_par()
+  }
+}
 
 // Returns the last panel from which the game could still be won, or none if it never could.
-pub fn Game.last_rescue(self) -> Rescue? {
+fn Game.last_rescue(self) -> LastChance? {
   claim if result is some(rescue) {
     rescue.panel < @panels.size and wins(@village, @panels[rescue.panel].position, rescue.plan)
   }
@@ -148,7 +166,7 @@ pub fn Game.last_rescue(self) -> Rescue? {
   proof if @position().is_lost() { only_the_last_panel_is_over(self) }
   for panel in reverse 0..@panels.size {
     if solver.solve(@village, @panels[panel].position) is some(plan) {
-      return Rescue { panel, plan }
+      return LastChance { goal: :rescue, panel, plan }
     }
   }
 
@@ -156,7 +174,7 @@ pub fn Game.last_rescue(self) -> Rescue? {
 }
 
 // Returns the last panel from which par could still be reached, with the best win from there.
-pub fn Game.last_chance_for_par(self) -> Rescue? {
+fn Game.last_chance_for_par(self) -> LastChance? {
   claim if result is some(chance) {
     chance.panel < @panels.size
       and is_best(@village, @panels[chance.panel].position, chance.plan)
@@ -172,7 +190,7 @@ pub fn Game.last_chance_for_par(self) -> Rescue? {
 
   for panel in reverse 0..@panels.size {
     if best.win(@village, @panels[panel].position, at_least: @par) is some(win) {
-      return Rescue { panel, plan: win.plan }
+      return LastChance { goal: :par, panel, plan: win.plan }
     }
   }
 

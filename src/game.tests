@@ -24,9 +24,18 @@ test "undo takes back the orders, and then a turn at a time" {
   expect not game.undo()
 }
 
+test "a loss misses the rescue, a win below par misses par, and no other game misses anything" {
+  place = village_of("ABCDE", pot: 'D')
+  to_pot = [eat('C'), tell('B'), tell('C'), tell('D')]
+  expect game_of(place, [:wait]).missed_goal() == :rescue
+  expect game_of(place, to_pot).missed_goal() == :par
+  expect game_of(place, [eat('E')] + to_pot).missed_goal() is none
+  expect game_of(place, to_pot[..each(0..4)]).missed_goal() is none
+}
+
 test "the last rescue can be just before the loss" {
   game = game_of(lane(), [eat('C'), tell('B'), tell('C'), :wait])
-  expect game.last_rescue() == Rescue { panel: 2, plan: [tell('D')] }
+  expect game.last_chance(:rescue) == LastChance { goal: :rescue, panel: 2, plan: [tell('D')] }
 }
 
 test "the last rescue can be well before the loss" {
@@ -34,11 +43,11 @@ test "the last rescue can be well before the loss" {
   place = village_of("AGMNOPBCDE EH HB HC", pot: 'E')
   game = game_of(place, [eat('D'), :wait, eat('B'), :wait])
   expect game.position().is_lost() and solver.solve(place, game.panels[1].position) is none
-  expect game.last_rescue()?.panel == 0
+  expect game.last_chance(:rescue)?.panel == 0
 }
 
 test "a hopeless village has no rescue" {
-  expect Game.new(village_of("AB CD", pot: 'D')).last_rescue() is none
+  expect Game.new(village_of("AB CD", pot: 'D')).last_chance(:rescue) is none
 }
 
 test "par is the most that the model can save, or 0 if it can't win" {
@@ -52,7 +61,8 @@ test "the last chance for par is the last panel from which the model can save th
     place = samples.scribbled(seed)
     moves = samples.wandering_moves(place, seed)
     game = game_of(place, moves + (solver.solve(place, after(place, moves)) else continue))
-    chance = game.last_chance_for_par() else panic("the village can be won")
+    chance = game.last_chance(:par) else panic("the village can be won")
+    expect chance.goal == :par
     var plain = model.Model.new(place)
     for number, panel in game.panels {
       for move in panel.moves { expect plain.make(move) }
