@@ -6,7 +6,9 @@ import ./game { Game, Goal, LastChance }
 import ./lettering { Style }
 import ./notation
 import ./pen { Ink, Pen, Point, box, xy }
-import ./scene { View }
+import ./scene
+import ./scene/camera { View }
+import ./scene/stage
 import ./story
 import ./village { ChewingTime, Corner }
 
@@ -14,7 +16,7 @@ const panels_across = 2
 const gutter = 44.0
 const title_height = 280.0
 const caption_height = 72.0
-const panel_size = scene.size + xy(0, caption_height)
+const panel_size = stage.size + xy(0, caption_height)
 const page_width = F64(panels_across) * (panel_size.x + gutter) + gutter
 
 // The picture asks to be shown at this much of its drawn size, so that it fits on a screen.
@@ -29,7 +31,7 @@ pub fn draw(game: Game, seed: Int, pace: ChewingTime? = none) -> Text {
     drawing = if marked is some(chance) and chance.panel == number {
       marked_panel(game, chance)
     } else {
-      turn_panel(game, number, view_of(game, number), scene.draw(game, number, circled: []))
+      turn_panel(game, number, camera.view_of(game, number), scene.draw(game, number, circled: []))
     }
 
     pen.place(drawing, panel_origin(number))
@@ -95,19 +97,9 @@ fn draw_title(edit pen: Pen, game: Game, seed: Int, pace: ChewingTime?) {
   pen.place(figures.pot(1, is_cooking: true), xy(page_width - 165, 135), 0.46, 8)
 }
 
-// A player has to see the whole village to choose a move, or to see why the game was lost.
-fn view_of(game: Game, number: Size) -> View {
-  is_last = number == game.panels.size - 1
-  if is_last and game.position().outcome is not :won {
-    scene.whole
-  } else {
-    scene.close_view(game, number)
-  }
-}
-
 fn turn_panel(game: Game, number: Size, view: View, picture: Html) -> Html {
   var pen = Pen.new(number, shake: 3)
-  draw_framed(edit pen, picture, view, scene.size, story.caption(game, number))
+  draw_framed(edit pen, picture, view, stage.size, story.caption(game, number))
   pen.oval(xy(40, 34), xy(42, 42), :blue, 7)
   lettering.write_within(edit pen, "{number}", xy(40, 34), 52, Style {
     height: 34,
@@ -129,7 +121,7 @@ fn turn_panel(game: Game, number: Size, view: View, picture: Html) -> Html {
 
 fn closing_panel(game: Game, ending: Str, width: F64) -> Html {
   var pen = Pen.new(game.turn(), shake: 3)
-  size = xy(width, scene.size.y)
+  size = xy(width, stage.size.y)
   draw_framed(edit pen, finale.draw(game, size), View { low: xy(0, 0), size }, size, ending)
   pen.finish()
 }
@@ -172,7 +164,7 @@ fn marked_panel(game: Game, chance: LastChance) -> Html {
   border = box(xy(-12, -12), panel_size + xy(12, 12))
   pen.zigzag(border + border + [border[0]], ink, 16)
   picture = scene.draw(game, chance.panel, circled, ink)
-  pen.add(turn_panel(game, chance.panel, scene.whole, picture))
+  pen.add(turn_panel(game, chance.panel, camera.whole, picture))
 
   bottom = panel_size.y
   pen.polygon(box(xy(30, bottom - 22), xy(panel_size.x - 30, bottom + 34)), ink, 7)

@@ -91,8 +91,8 @@ fn expect_reading_order(sheet: Page) {
 
 fn shows_whole_village(inset: Inset) -> Bool {
   readback.corners.all(corner => {
-    inset.view.has(scene.spot(corner) - xy(60, 60))
-      and inset.view.has(scene.spot(corner) + xy(60, 60))
+    inset.view.has(stage.spot(corner) - xy(60, 60))
+      and inset.view.has(stage.spot(corner) + xy(60, 60))
   })
 }
 

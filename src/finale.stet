@@ -5,6 +5,7 @@ import ./game { Game }
 import ./lettering { Style }
 import ./pen { Pen, Point, ring, xy }
 import ./scene
+import ./scene/stage
 import ./score
 import ./village { Corner, initial }
 
@@ -86,7 +87,7 @@ fn draw_stranded(edit pen: Pen, game: Game, corner: Corner, home: Point, mood: M
   if house.is_buried { pen.place(figures.peeping_eyes(1), home, 1, -6) }
 }
 
-fn is_wide(size: Point) -> Bool { size.x > scene.size.x }
+fn is_wide(size: Point) -> Bool { size.x > stage.size.x }
 
 // Fills the panel with porridge from a level down.
 fn draw_sea(edit pen: Pen, size: Point, level: F64) {

@@ -1,7 +1,7 @@
 // Looks at a panel as a player does, and expects to see the model's game in it.
 import ./model { Model }
 import ./pen { Ink, Point, xy }
-import ./scene { spot }
+import ./scene/stage { spot }
 import ./svg { Area, Inset, Label, Page, Picture, Shape }
 import ./village { Corner, corner_count }
 

@@ -1,26 +1,16 @@
 // Draws the village from above, as it stands at the end of one turn.
 import markup
-import ./figures { Mood }
+import ./figures
 import ./game { Game }
 import ./lettering { Style }
 import ./pen { Ink, Pen, Point, ring, xy }
 import ./room { Disc }
 import ./rules { Position }
-import ./village {
-  Corner, Street, Village, column_of, columns, corner_at, corner_count, initial, row_of, rows,
-}
-
-pub const size = xy(940, 690)
-
-const block = 150.0
-const figure_scale = 0.28
-const closest_zoom = 1.9
-
-// Each house stands a little off the grid, so that the streets aren't ruler-straight.
-pub fn spot(corner: Corner) -> Point {
-  on_grid = xy(95 + block * F64(column_of(corner)), 145 + block * F64(row_of(corner)))
-  on_grid + pen.polar(7, 2.4 * F64(corner))
-}
+import ./scene/camera { View }
+import ./scene/ground
+import ./scene/houses
+import ./scene/stage { size, spot }
+import ./village { Corner, Street, Village, column_of, columns, corner_at, corner_count, row_of }
 
 // `circled` has the corners to draw attention to, and `ink` is for their circles.
 pub fn draw(game: Game, number: Size, circled: [Corner], ink: Ink = :red) -> Html {
@@ -28,19 +18,8 @@ pub fn draw(game: Game, number: Size, circled: [Corner], ink: Ink = :red) -> Htm
   position = game.panels[number].position
   before = game.panels[max(number - 1, 0)].position
   var pen = Pen.new(number, shake: 3)
-  pen.scribble(size, :grass)
-  ways = ways_to_pot(village, position)
-  draw_streets(edit pen, streets_of(village).filter(street => not ways.has(street)))
-  draw_porridge(edit pen, village, position)
-  draw_streets(edit pen, ways)
-  pot = figures.pot(number, is_cooking: position.outcome is not :won)
-  pen.place(pot, spot(village.pot), 0.29)
-  for corner in 0..corner_count {
-    if corner == village.pot { continue }
-    has_spoken = corner == before.word and corner != position.word
-    draw_home(edit pen, number * corner_count + corner, village, position, corner, has_spoken)
-  }
-
+  ground.draw(edit pen, village, position)
+  houses.draw(edit pen, number, village, before, position)
   for corner in circled {
     circle = ring(spot(corner) + xy(0, -14), xy(64, 70), 8)
     pen.curve(circle + circle[..3], ink, 10)
@@ -56,7 +35,9 @@ pub fn draw(game: Game, number: Size, circled: [Corner], ink: Ink = :red) -> Htm
 fn draw_marks(edit pen: Pen, seed: Int, village: Village, before: Position, position: Position) {
   arrow = arrow_for(before.word, position.word)
   var taken = arrow?.discs() else []
-  for way in ways_to_pot(village, position) { taken += room.band(spot(way.from), spot(way.to), 12) }
+  for way in ground.ways_to_pot(village, position) {
+    taken += room.band(spot(way.from), spot(way.to), 12)
+  }
 
   // The pot can't hold the word, so the winning bubble stays with whoever said it.
   speaker = if position.outcome is :won { before.word } else { position.word }
@@ -79,103 +60,6 @@ fn swallowers(before: Position, position: Position) -> List<Corner> {
   List.filled_by(corner_count, corner => Corner(corner)).filter(corner => {
     before.houses[corner].is_chewing() and not position.houses[corner].is_chewing()
   })
-}
-
-fn streets_of(village: Village) -> List<Street> {
-  var streets = List<Street>()
-  for from, neighbours in village.neighbours {
-    for to in neighbours {
-      if from < to { streets.push(Street { from, to }) }
-    }
-  }
-
-  streets
-}
-
-// Returns the streets of those who could tell the pot, which are laid over the porridge.
-fn ways_to_pot(village: Village, position: Position) -> List<Street> {
-  village.neighbours[village.pot]
-    .filter(corner => position.houses[corner].can_speak())
-    .map(corner => Street { from: min(corner, village.pot), to: max(corner, village.pot) })
-}
-
-fn draw_streets(edit pen: Pen, streets: [Street]) {
-  pen.puddle(streets.map(street => strip(spot(street.from), spot(street.to), 12)), :paper, 4)
-}
-
-// Returns the outline of a straight band with round ends.
-fn strip(from: Point, to: Point, radius: F64) -> List<Point> {
-  along = (to - from).normalize_or_zero().scale(radius)
-  across = along.perpendicular()
-  middle = from.mix(to, 0.5)
-  [
-    from - along,
-    from + across,
-    middle + across,
-    to + across,
-    to + along,
-    to - across,
-    middle - across,
-    from - across,
-  ]
-}
-
-fn draw_porridge(edit pen: Pen, village: Village, position: Position) {
-  var pools = List<Point>(), shapes = List<List<Point>>()
-  for corner, house in position.houses {
-    if not house.is_buried { continue }
-    pools.push(spot(corner) + xy(0, -8))
-
-    // A tongue of porridge runs up each street, as far as the next door.
-    for next in village.neighbours[corner] {
-      shapes.push(
-        if position.houses[next].is_buried {
-          strip(spot(corner), spot(next), 52)
-        } else {
-          strip(spot(corner), spot(corner).mix(spot(next), 0.72), 23)
-        }
-      )
-    }
-  }
-
-  for pool in pools {
-    shapes.push(ring(pool, xy(66, 66), 8))
-    for lump in ring(pool, xy(54, 54), 7) {
-      shapes.push(ring(lump + xy(pen.stray(8), pen.stray(8)), xy(26, 26), 6))
-    }
-  }
-
-  shapes += patches(position)
-  pen.puddle(shapes, :porridge, 5)
-  for pool in pools {
-    for place in [xy(-40, 34), xy(8, 52), xy(46, 24)] {
-      at = pool + place + xy(pen.stray(8), pen.stray(8))
-      pen.curve([at + xy(-11, 3), at + xy(0, -5), at + xy(11, 3)], :honey, 5)
-    }
-  }
-}
-
-// Returns shapes that fill the gap in each block that has three or four buried corners.
-fn patches(position: Position) -> List<List<Point>> {
-  var shapes = List<List<Point>>()
-  for row in 1..rows {
-    for column in 1..columns {
-      var total = xy(0, 0), count = 0
-      for (left, up) in [(0, 0), (1, 0), (0, 1), (1, 1)] {
-        corner = corner_at(column - left, row - up)
-        if not position.houses[corner].is_buried { continue }
-        total += spot(corner)
-        count += 1
-      }
-
-      radius: F64 = if count == 4 { 92 } else { 66 }
-      if count >= 3 {
-        shapes.push(ring(total.scale(1 / F64(count)), xy(radius, radius), 8))
-      }
-    }
-  }
-
-  shapes
 }
 
 data Arrow { tail: Point, tip: Point }
@@ -207,38 +91,6 @@ fn Arrow.discs(self) -> List<Disc> {
   var discs = List<Disc>()
   for i in 1..points.size { discs += room.band(points[i - 1], points[i], 6) }
   discs
-}
-
-fn draw_home(
-  edit pen: Pen,
-  seed: Int,
-  village: Village,
-  position: Position,
-  corner: Corner,
-  has_spoken: Bool,
-) {
-  at = spot(corner)
-  house = position.houses[corner]
-  roof = figures.roof(seed, corner, "{initial(corner)}{village.chewing_times[corner]}")
-  if house.is_buried {
-    tilt = pen.stray(14)
-    pen.place(roof, at + xy(0, 16), figure_scale, tilt)
-    pen.place(figures.waterline(seed), at + xy(0, 16), figure_scale, tilt)
-    pen.place(figures.peeping_eyes(seed), at + xy(0, 16), figure_scale, tilt)
-    return
-  }
-
-  pen.place(figures.wall(seed), at, figure_scale)
-  pen.place(roof, at, figure_scale)
-  looks = figures.looks_of(corner, is_old_woman: corner == village.old_woman)
-  head = figures.head(seed, looks, mood(village, position, corner, has_spoken))
-  if not house.is_chewing() {
-    pen.place(head, at, figure_scale, pen.stray(7))
-    return
-  }
-
-  pen.place(figures.spoon(seed, is_full: true), at + xy(40, 26), 0.34, 18)
-  pen.place(head, at + xy(0, 10), 0.36, pen.stray(7))
 }
 
 // Shows how many turns of chewing are left, under the cheek that has room.
@@ -301,17 +153,6 @@ fn draw_gulp(edit pen: Pen, corner: Corner, edit taken: List<Disc>) {
   style = Style { height: gulp.height, ink: :white, halo: :black, weight: 4.6, tilt: gulp_tilt }
   lettering.write(edit pen, "Gulp", gulp.centre, style)
   taken += gulp.discs()
-}
-
-fn mood(village: Village, position: Position, corner: Corner, has_spoken: Bool) -> Mood {
-  house = position.houses[corner]
-  if house.is_chewing() { return :chewing(house.mouthful) }
-  if position.outcome is :won {
-    return if has_spoken { :shouting } else { :glad }
-  }
-
-  if corner == position.word { return :shouting }
-  if rules.has_porridge_at_door(village, position.houses, corner) { :worried } else { :calm }
 }
 
 // Returns what the word sounds like, from whoever has it.
@@ -388,37 +229,4 @@ fn Bubble.tail(self) -> List<Disc> {
 
 fn draw_bubble(edit pen: Pen, seed: Int, bubble: Bubble, words: Str) {
   pen.place(figures.bubble(seed, words, bubble.mouth), bubble.centre, bubble.scale, bubble.tilt)
-}
-
-// The part of the scene that a panel shows.
-pub data View { low: Point, size: Point }
-
-pub const whole = View { low: xy(0, 0), size }
-
-fn View.holds(self, disc: Disc) -> Bool {
-  margins = (disc.centre - @low).min(@low + @size - disc.centre)
-  min(margins.x, margins.y) >= disc.radius
-}
-
-// Closes in on the word and the pot as they near each other, and keeps every eater in sight until
-// they have swallowed.
-pub fn close_view(game: Game, number: Size) -> View {
-  position = game.panels[number].position
-  before = game.panels[max(number - 1, 0)].position
-  var low = spot(game.village.pot), high = low
-  for corner, house in position.houses {
-    is_eater = house.is_chewing() or before.houses[corner].is_chewing()
-    if is_eater or corner == position.word or corner == before.word {
-      low = low.min(spot(corner))
-      high = high.max(spot(corner))
-    }
-  }
-
-  // These margins leave room for the bubble.
-  low -= xy(160, 140)
-  high += xy(160, 100)
-  zoom = min(size.x / (high.x - low.x), size.y / (high.y - low.y)).clamp(1, closest_zoom)
-  shown = size.scale(1 / zoom)
-  centred = low.mix(high, 0.5) - shown.scale(0.5)
-  View { low: centred.min(size - shown).max(xy(0, 0)), size: shown }
 }

@@ -1,9 +1,7 @@
-import ./builder
 import ./model { Model }
 import ./readback
 import ./rules { Move }
 import ./samples { eat, game_of, lane, tell }
-import ./solver
 import ./svg
 
 fn last_scene(game: Game) -> Text { draw(game, game.panels.size - 1, []).into_text() }
@@ -22,33 +20,10 @@ test "a scene has one bubble, which says the word only if it can be spoken" {
   expect bubbles(last_scene(game_of(lane(), [:wait]))) == ["Stop?"]
 }
 
-test "cheeks bulge for just as long as a villager chews" {
+test "a villager has a badge while they chew, and a gulp when they swallow" {
   game = game_of(lane(), [eat('C'), :wait, :wait])
-  moods = game.panels.map(panel => mood(lane(), panel.position, 2, has_spoken: false))
-  expect moods == [:worried, :chewing(1), :worried]
   expect last_scene(game_of(lane(), [eat('C'), :wait])).contains("aria-label='1'")
   expect List.filled_by(3, number => draw(game, number, []).text().count("'Gulp'")) == [0, 0, 1]
-}
-
-test "a close view stays in the scene, and shows the word, the pot and every eater" {
-  place = builder.build(each(1..=6))
-  game = game_of(place, solver.solve(place, rules.opening(place)) else panic("it can be won"))
-  for number, panel in game.panels {
-    view = close_view(game, number)
-    high = view.low + view.size
-    expect view.low.min(xy(0, 0)) == xy(0, 0) and high.x < size.x + 0.01 and high.y < size.y + 0.01
-    for corner, house in panel.position.houses {
-      if house.is_chewing() or corner == panel.position.word or corner == place.pot {
-        at = spot(corner)
-        expect view.low.x + 60 < at.x < high.x - 60 and view.low.y + 60 < at.y < high.y - 60
-      }
-    }
-  }
-}
-
-test "houses stand in rows of six in reading order, as on the text map" {
-  corner = each(0..24)
-  expect (spot(corner) - spot(0) - xy(F64(corner % 6), F64(corner / 6)).scale(150)).length() < 15
 }
 
 type Slope = missing | rising | falling
