@@ -4,7 +4,7 @@ import ./figures { Mood }
 import ./game { Game }
 import ./lettering { Style }
 import ./pen { Pen, Point, ring, xy }
-import ./scene
+import ./scene/bubbles
 import ./scene/stage
 import ./score
 import ./village { Corner, initial }
@@ -58,7 +58,7 @@ fn draw_defeat(edit pen: Pen, game: Game, size: Point) {
   draw_stranded(edit pen, game, holder, xy(middle - 230, 600), :worried)
   bubble = figures.bubble(
     1,
-    scene.utterance(game.position()),
+    bubbles.utterance(game.position()),
     mouth: xy(-20, if is_smothered { 260 } else { 140 }),
   )
   pen.place(bubble, xy(middle - 230, if is_smothered { 150 } else { 92 }), 0.75, -4)

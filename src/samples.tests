@@ -98,6 +98,25 @@ pub fn crowded(seed: Int) -> Village {
   }
 }
 
+pub type Slope = missing | rising | falling
+
+// Has every straight street, and in each column of blocks one of two kinds of diagonal by turns.
+pub fn lattice(slopes: [Slope; 2]) -> Village {
+  var streets = List<Street>()
+  for from in 0..24 {
+    if from % 6 < 5 { streets.push(Street { from, to: from + 1 }) }
+    if from < 18 { streets.push(Street { from, to: from + 6 }) }
+    if from % 6 == 5 or from >= 18 { continue }
+    match slopes[from % 2] {
+      :missing => {}
+      :rising => streets.push(Street { from: from + 1, to: from + 6 })
+      :falling => streets.push(Street { from, to: from + 7 })
+    }
+  }
+
+  Village { ..lane(), neighbours: village.neighbours_along(streets) }
+}
+
 // Plays up to eight turns at random, but gives up a game that can be won only now and then.
 pub fn wandering_moves(village: Village, seed: Int) -> List<Move> {
   var rng = random.new(seed), moves = List<Move>(), position = rules.opening(village)

@@ -1,8 +1,8 @@
-import ./model { Model }
 import ./readback
 import ./rules { Move }
-import ./samples { eat, game_of, lane, tell }
+import ./samples { Slope, eat, game_of, lane, lattice, tell }
 import ./svg
+import ./village { Street, Village }
 
 fn last_scene(game: Game) -> Text { draw(game, game.panels.size - 1, []).into_text() }
 
@@ -24,41 +24,6 @@ test "a villager has a badge while they chew, and a gulp when they swallow" {
   game = game_of(lane(), [eat('C'), :wait, :wait])
   expect last_scene(game_of(lane(), [eat('C'), :wait])).contains("aria-label='1'")
   expect List.filled_by(3, number => draw(game, number, []).text().count("'Gulp'")) == [0, 0, 1]
-}
-
-type Slope = missing | rising | falling
-
-// Has every straight street, and in each column of blocks one of two kinds of diagonal by turns.
-fn lattice(slopes: [Slope; 2]) -> Village {
-  var streets = List<Street>()
-  for from in 0..24 {
-    if from % 6 < 5 { streets.push(Street { from, to: from + 1 }) }
-    if from < 18 { streets.push(Street { from, to: from + 6 }) }
-    if from % 6 == 5 or from >= 18 { continue }
-    match slopes[from % 2] {
-      :missing => {}
-      :rising => streets.push(Street { from: from + 1, to: from + 6 })
-      :falling => streets.push(Street { from, to: from + 7 })
-    }
-  }
-
-  Village { ..lane(), neighbours: village.neighbours_along(streets) }
-}
-
-test "the bubble stays in the scene and hides no street, whoever speaks and whatever runs past" {
-  place = lattice([each(Slope.all), each(Slope.all)])
-  for speaker in 0..24 {
-    for words in ["Stop!", "Mmph!", "Blub!", "Stop?"] {
-      for bubble in bubble_choices(place, speaker, is_sunk: words == "Blub!") {
-        var pen = Pen.new(speaker, shake: 3)
-        draw_bubble(edit pen, speaker, bubble, words)
-        picture = svg.picture_of(pen.finish().text())
-        readback.expect_bubble(picture, speaker, Model.new(place).streets())
-        frame = svg.Area { low: xy(0, 0), size }
-        expect picture.shapes.all(shape => frame.has(shape.low) and frame.has(shape.high))
-      }
-    }
-  }
 }
 
 test "roofs, badges and the bubble can be read, whoever chews and whoever is circled" {

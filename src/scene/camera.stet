@@ -1,7 +1,7 @@
 // Chooses the part of a scene that a panel shows.
 import ../game { Game }
 import ../pen { Point, xy }
-import ../room { Disc }
+import ./room { Disc }
 import ./stage { size, spot }
 
 const closest_zoom = 1.9

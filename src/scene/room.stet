@@ -1,5 +1,5 @@
 // Finds room for a small mark in a crowded picture. What's there already is measured in discs.
-import ./pen { Point }
+import ../pen { Point }
 
 pub data Disc { centre: Point, radius: F64 }
 

@@ -1,4 +1,4 @@
-import ./pen { xy }
+import ../pen { xy }
 
 fn best_x(choices: [F64], taken: [Disc]) -> F64 {
   best(choices, taken, x => [Disc { centre: xy(x, 0), radius: 5 }])
