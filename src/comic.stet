@@ -6,7 +6,7 @@ import ./game { Game, Goal, LastChance }
 import ./lettering { Style }
 import ./notation
 import ./pen { Ink, Pen, Point, box, xy }
-import ./scene
+import ./scene { Circles }
 import ./scene/camera { View }
 import ./scene/stage
 import ./story
@@ -31,7 +31,7 @@ pub fn draw(game: Game, seed: Int, pace: ChewingTime? = none) -> Text {
     drawing = if marked is some(chance) and chance.panel == number {
       marked_panel(game, chance)
     } else {
-      turn_panel(game, number, camera.view_of(game, number), scene.draw(game, number, circled: []))
+      turn_panel(game, number, camera.view_of(game, number), scene.draw(game, number))
     }
 
     pen.place(drawing, panel_origin(number))
@@ -163,7 +163,7 @@ fn marked_panel(game: Game, chance: LastChance) -> Html {
   var pen = Pen.new(chance.panel, shake: 5)
   border = box(xy(-12, -12), panel_size + xy(12, 12))
   pen.zigzag(border + border + [border[0]], ink, 16)
-  picture = scene.draw(game, chance.panel, circled, ink)
+  picture = scene.draw(game, chance.panel, Circles { corners: circled, ink })
   pen.add(turn_panel(game, chance.panel, camera.whole, picture))
 
   bottom = panel_size.y

@@ -8,20 +8,26 @@ import ./scene/overlay
 import ./scene/stage { spot }
 import ./village { Corner }
 
-// `circled` has the corners to draw attention to, and `ink` is for their circles.
-pub fn draw(game: Game, number: Size, circled: [Corner], ink: Ink = :red) -> Html {
+// Rings around the corners that a mark draws attention to.
+pub data Circles { corners: List<Corner>, ink: Ink }
+
+pub fn draw(game: Game, number: Size, circles: Circles? = none) -> Html {
   village = game.village
   position = game.panels[number].position
   before = game.panels[max(number - 1, 0)].position
   var pen = Pen.new(number, shake: 3)
   ground.draw(edit pen, village, position)
   houses.draw(edit pen, number, village, before, position)
-  for corner in circled {
-    circle = ring(spot(corner) + xy(0, -14), xy(64, 70), 8)
-    pen.curve(circle + circle[..3], ink, 10)
-  }
+  if circles is some(shown) { draw_circles(edit pen, shown) }
 
   // The overlay goes over the circles, which pass through the same place.
   overlay.draw(edit pen, number, village, before, position)
   pen.finish()
+}
+
+fn draw_circles(edit pen: Pen, circles: Circles) {
+  for corner in circles.corners {
+    circle = ring(spot(corner) + xy(0, -14), xy(64, 70), 8)
+    pen.curve(circle + circle[..3], circles.ink, 10)
+  }
 }

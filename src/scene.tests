@@ -4,7 +4,7 @@ import ./samples { Slope, eat, game_of, lane, lattice, tell }
 import ./svg
 import ./village { Street, Village }
 
-fn last_scene(game: Game) -> Text { draw(game, game.panels.size - 1, []).into_text() }
+fn last_scene(game: Game) -> Text { draw(game, game.panels.size - 1).into_text() }
 
 fn bubbles(svg: Str) -> List<Text> {
   words: List<Text> = ["Stop!", "Mmph!", "Blub!", "Stop?"]
@@ -23,7 +23,7 @@ test "a scene has one bubble, which says the word only if it can be spoken" {
 test "a villager has a badge while they chew, and a gulp when they swallow" {
   game = game_of(lane(), [eat('C'), :wait, :wait])
   expect last_scene(game_of(lane(), [eat('C'), :wait])).contains("aria-label='1'")
-  expect List.filled_by(3, number => draw(game, number, []).text().count("'Gulp'")) == [0, 0, 1]
+  expect List.filled_by(3, number => draw(game, number).text().count("'Gulp'")) == [0, 0, 1]
 }
 
 test "roofs, badges and the bubble can be read, whoever chews and whoever is circled" {
@@ -39,7 +39,8 @@ test "roofs, badges and the bubble can be read, whoever chews and whoever is cir
   }
 
   game = game_of(place, [:eat(eater), :tell(eater)])
-  readback.expect_legible(svg.picture_of(draw(game, 1, readback.corners).text()))
+  circles = Circles { corners: readback.corners, ink: :red }
+  readback.expect_legible(svg.picture_of(draw(game, 1, circles).text()))
 }
 
 test "the bubble clears the roof of whoever is buried with the word, however it tilts" {

@@ -61,12 +61,24 @@ fn bubbles_in_block(speaker: Corner, lean: F64, is_sunk: Bool) -> List<Bubble> {
   [large, Bubble { ..large, centre: large.centre + xy(lean * 5, 0), scale: 0.24 }]
 }
 
+// A place above a diagonal street. `part_way` goes from 0 at the street's foot to 1 at its top, and
+// `lift` is how far the bubble's centre stands off from there, both upward and sideways.
+data Perch { part_way: F64, lift: F64, scale: F64 }
+
+// The bubble has only the triangle above the street, and each of these fits it without hiding a
+// street. The smaller two make way for the arrow, or for a way to the pot.
+const perches: [Perch] = [
+  Perch { part_way: 0.58, lift: 27, scale: 0.22 },  // the usual place
+  Perch { part_way: 0.58, lift: 33, scale: 0.19 },  // farther from the street
+  Perch { part_way: 0.64, lift: 27, scale: 0.19 },  // farther up it
+]
+
 // A bubble that has no block to itself fits above the diagonal street.
 fn bubbles_above(street: Street, speaker: Corner, lean: F64) -> List<Bubble> {
   (foot, top) = (spot(street.from), spot(street.to))
   away = xy(if foot.x < top.x { -1 } else { 1 }, -1)
-  fits: [(F64, F64, F64)] = [(0.58, 27, 0.22), (0.58, 33, 0.19), (0.64, 27, 0.19)]
-  fits.map(((part_way, lift, scale)) => {
+  perches.map(perch => {
+    Perch { part_way, lift, scale } = perch
     centre = foot.mix(top, part_way) + away.scale(lift)
     Bubble { centre, mouth: (spot(speaker) + xy(lean * 30, -48) - centre).scale(1 / scale), scale }
   })
