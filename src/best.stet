@@ -120,6 +120,7 @@ fn wait_in_line(edit waiting: Heap<Attempt>, attempts: [Attempt]) {
 
 // Goes on from an attempt by each of the moves that the rules allow.
 fn attempts_after(village: Village, attempt: Attempt, moves: [Move]) -> List<Attempt> {
+  // Each allowed move is followed, and each but an order to eat costs a turn.
   claim every move in moves {
     if step(village, attempt.position, move) returns after {
       is_reached(result, after, attempt.turns + Int(move is not :eat(_)))
@@ -138,7 +139,7 @@ fn attempts_after(village: Village, attempt: Attempt, moves: [Move]) -> List<Att
     attempts.push(Attempt {
       position,
       standing: position.standing(),
-      turns: attempt.turns + Int(move is not :eat(_)),
+      turns: attempt.turns + Int(move.ends_turn()),
       plan: attempt.plan + [move],
       ranks: attempt.ranks + [rank],
     })

@@ -10,7 +10,8 @@ import ./scene { Circles }
 import ./scene/camera { View }
 import ./scene/stage
 import ./story
-import ./village { ChewingTime, Corner }
+import ./turns
+import ./village { ChewingTime }
 
 const panels_across = 2
 const gutter = 44.0
@@ -153,24 +154,18 @@ table mark_for(goal: Goal) -> (Ink, Str) {
 // Marks a panel with the turn that should have come next.
 fn marked_panel(game: Game, chance: LastChance) -> Html {
   (ink, warning) = mark_for(chance.goal)
-  turn = notation.format_turns(game.village, chance.plan)[0]
-  var circled = List<Corner>()
-  for move in chance.plan {
-    if move is :eat(corner) | :tell(corner) { circled.push(corner) }
-    if move is not :eat(_) { break }
-  }
-
+  turn = turns.first(chance.plan)
   var pen = Pen.new(chance.panel, shake: 5)
   border = box(xy(-12, -12), panel_size + xy(12, 12))
   pen.zigzag(border + border + [border[0]], ink, 16)
-  picture = scene.draw(game, chance.panel, Circles { corners: circled, ink })
+  picture = scene.draw(game, chance.panel, Circles { corners: turns.named_in(turn), ink })
   pen.add(turn_panel(game, chance.panel, camera.whole, picture))
 
   bottom = panel_size.y
   pen.polygon(box(xy(30, bottom - 22), xy(panel_size.x - 30, bottom + 34)), ink, 7)
   lettering.write_within(
     edit pen,
-    "{warning} Next: {turn}",
+    "{warning} Next: {notation.format(game.village, turn)}",
     xy(panel_size.x / 2, bottom + 6),
     panel_size.x - 110,
     Style { height: 29, ink: :white, weight: 4.6 },

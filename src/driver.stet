@@ -6,6 +6,7 @@ import ./notation
 import ./rules { Move }
 import ./solver
 import ./story
+import ./turns
 
 const help = """
   Get the word to the pot. Type a turn on a line, as in "eat K L, tell B".
@@ -41,11 +42,11 @@ pub fn respond(edit game: Game, line: Str) -> Reply {
     "undo" => if game.undo() { scene(game) } else { "There's nothing to take back." }
     "hint" | "best" | "solve" if game.is_won() => "The pot has already stopped."
     "hint" => match solver.solve(game.village, game.position()) {
-      some(plan) => "Try: {first_turn(game, plan)}"
+      some(plan) => "Try: {format_next_turn(game, plan)}"
       none => too_late(game)
     }
     "best" => match best.win(game.village, game.position()) {
-      some(win) => "You can save {win.saved}. Try: {first_turn(game, win.plan)}"
+      some(win) => "You can save {win.saved}. Try: {format_next_turn(game, win.plan)}"
       none => too_late(game)
     }
     "solve" => match solver.solve(game.village, game.position()) {
@@ -95,8 +96,10 @@ table title(goal: Goal) -> Str {
 // Gives the last chance for a goal, and the turn that would have taken it.
 fn advice(game: Game, goal: Goal) -> Text {
   chance = game.last_chance(goal) else return "{title(goal)} was never possible."
-  turn = "Turn {chance.panel + 1} could have been: {first_turn(game, chance.plan)}"
+  turn = "Turn {chance.panel + 1} could have been: {format_next_turn(game, chance.plan)}"
   "{title(goal)} was last possible in panel {chance.panel}. {turn}"
 }
 
-fn first_turn(game: Game, plan: [Move]) -> Text { notation.format_turns(game.village, plan)[0] }
+fn format_next_turn(game: Game, plan: [Move]) -> Text {
+  notation.format(game.village, turns.first(plan))
+}

@@ -7,6 +7,7 @@ import ./pen { Pen, Point, ring, xy }
 import ./scene/bubbles
 import ./scene/stage
 import ./score
+import ./turns
 import ./village { Corner, initial }
 
 pub fn draw(game: Game, size: Point) -> Html {
@@ -30,7 +31,7 @@ fn draw_victory(edit pen: Pen, game: Game, size: Point) {
 
   // A wide panel has room for two of the other eaters.
   if is_wide(size) {
-    for i, eater in eaters(game).filter(eater => eater != speaker).last_items(2) {
+    for i, eater in all_eaters(game).filter(eater => eater != speaker).last_items(2) {
       draw_stranded(edit pen, game, eater, xy(middle + if i == 0 { -680 } else { 720 }, 570), :glad)
     }
   }
@@ -108,13 +109,7 @@ fn looks(game: Game, corner: Corner) -> figures.Looks {
   figures.looks_of(corner, is_old_woman: corner == game.village.old_woman)
 }
 
-fn eaters(game: Game) -> List<Corner> {
-  var corners = List<Corner>()
-  for panel in game.panels {
-    for move in panel.moves {
-      if move is :eat(eater) { corners.push_unique(eater) }
-    }
-  }
-
-  corners
+// Lists everyone who has eaten, in the order of their first mouthfuls.
+fn all_eaters(game: Game) -> List<Corner> {
+  Set.of(game.panels.flat_map(panel => turns.eaters(panel.moves))).keys()
 }

@@ -38,6 +38,7 @@ spec fn follows(village: Village, before: Panel, panel: Panel) -> Bool {
   played(village, before.position, panel.moves) == panel.position
 }
 
+// Any orders to eat, and then one move that ends the turn.
 spec fn is_one_turn(moves: [Move]) -> Bool {
   moves.last() is some(last) and last is not :eat(_) and are_orders(moves[..moves.size - 1])
 }
@@ -97,7 +98,7 @@ pub fn Game.make(edit self, moves: [Move]) {
     proof refusal_is_final(@village, @position(), moves, at + 1)
     current.position = rules.step(@village, current.position, move)
     current.moves.push(move)
-    if move is not :eat(_) {
+    if move.ends_turn() {
       finished.push(current)
       current.moves.clear()
     }

@@ -1,6 +1,7 @@
 // Moves as a player types them, as in "eat B H, tell C". A line has at most one turn.
 import printf
 import ./rules { Move }
+import ./turns
 import ./village { Corner, Village, initial }
 
 pub type Mistake = not_a_move | nobody_called(Text) | nobody_named | turn_has_ended
@@ -19,7 +20,7 @@ pub fn parse(village: Village, line: Str) -> List<Move> {
   words = plain.words().list()
   var moves = List<Move>(), at = 0
   while at < words.size {
-    if moves.any(move => move is not :eat(_)) { fail Mistake.turn_has_ended }
+    if moves.any(move => move.ends_turn()) { fail Mistake.turn_has_ended }
     verb = words[at]
     if not is_verb(verb) { fail Mistake.not_a_move }
     at += 1
@@ -83,12 +84,5 @@ pub fn label(village: Village, corner: Corner) -> Str {
 
 // Returns a plan's lines, with one for each turn.
 pub fn format_turns(village: Village, plan: [Move]) -> List<Text> {
-  var lines = List<Text>(), start = 0
-  for at, move in plan {
-    if move is :eat(_) { continue }
-    lines.push(format(village, plan[start..=at]))
-    start = at + 1
-  }
-
-  lines
+  turns.split(plan).map(turn => format(village, turn))
 }

@@ -9,6 +9,9 @@ pub const spoon_count = 2
 // A turn is any number of orders to eat, and then a `tell` or a `wait`, which ends it.
 pub type Move = eat(Corner) | tell(Corner) | wait
 
+// The claims spell this out for themselves, so that a slip here can't change them too.
+pub fn Move.ends_turn(self) -> Bool { self is :tell(_) | :wait }
+
 // `mouthful` is the number of turns until the villager has swallowed.
 pub data House { is_buried: Bool = false, mouthful: u8 = 0 }
 

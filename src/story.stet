@@ -1,6 +1,7 @@
 // What happened, in words. The driver prints these sentences, and the comic uses them as captions.
 import ./game { Game }
 import ./rules { Refusal }
+import ./turns
 import ./village { Corner, Village, villager_count }
 
 pub fn caption(game: Game, number: Size) -> Text {
@@ -12,7 +13,7 @@ pub fn caption(game: Game, number: Size) -> Text {
   before = game.panels[number - 1].position
   panel = game.panels[number]
   holder = village.name(before.word)
-  eaters = panel.moves.filter_map(move => if move is :eat(eater) { eater } else { none })
+  eaters = turns.eaters(panel.moves)
   meal = match eaters.size {
     0 => ""
     1 => "{names(village, eaters)} tucks in. "
