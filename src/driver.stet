@@ -1,11 +1,11 @@
 // Answers what a player types. It uses no ports, so main does the reading and printing.
 import ./best
-import ./board
 import ./game { Game, Goal }
 import ./notation
 import ./rules { Move }
 import ./solver
 import ./story
+import ./text_map
 import ./turns
 
 const help = """
@@ -20,7 +20,7 @@ const help = """
     map      show the village again
     help     show this list
     quit     stop here
-  {board.key}
+  {text_map.key}
   """
 
 const offer = "Type undo to take back a turn, or quit."
@@ -29,7 +29,7 @@ const offer = "Type undo to take back a turn, or quit."
 pub type Reply = say(Text) | refuse(reason: Text) | quit
 
 pub fn greeting(game: Game) -> Text {
-  "{help}\n\n{story.caption(game, 0)}\n{story.par(game)}\n{scene(game)}"
+  "{help}\n\n{story.caption(game, 0)}\n{story.par(game)}\n{situation(game)}"
 }
 
 pub fn respond(edit game: Game, line: Str) -> Reply {
@@ -38,8 +38,8 @@ pub fn respond(edit game: Game, line: Str) -> Reply {
   :say(match line.trim().lower_ascii() {
     "quit" => return :quit
     "help" => help
-    "" | "map" => scene(game)
-    "undo" => if game.undo() { scene(game) } else { "There's nothing to take back." }
+    "" | "map" => situation(game)
+    "undo" => if game.undo() { situation(game) } else { "There's nothing to take back." }
     "hint" | "best" | "solve" if game.is_won() => "The pot has already stopped."
     "hint" => match solver.solve(game.village, game.position()) {
       some(plan) => "Try: {format_next_turn(game, plan)}"
@@ -69,18 +69,19 @@ fn make_moves(edit game: Game, moves: [Move]) -> Reply {
 
   var text = ""
   for turn in first..game.turn() { text.add("Turn {turn}: {story.caption(game, turn)}\n") }
-  :say(text + scene(game))
+  :say(text + situation(game))
 }
 
-fn scene(game: Game) -> Text {
-  drawing = "\n{board.draw(game.village, game.position())}\n\n"
-  ending = story.ending(game) else return drawing + board.summary(game.village, game.position())
-  result = "{drawing}{ending} {score(game)}"
-  goal = game.missed_goal() else return result
-  "{result}\n{advice(game, goal)}\n{offer}"
+// Shows the village, and then either what can be done next or how the game ended.
+fn situation(game: Game) -> Text {
+  drawing = "\n{text_map.draw(game.village, game.position())}\n\n"
+  ending = story.ending(game) else return drawing + text_map.summary(game.village, game.position())
+  shown = "{drawing}{ending} {win_or_loss(game)}"
+  goal = game.missed_goal() else return shown
+  "{shown}\n{advice(game, goal)}\n{offer}"
 }
 
-fn score(game: Game) -> Text {
+fn win_or_loss(game: Game) -> Text {
   if game.position().is_lost() { return "You lose." }
   win = "You win!\nYou saved {game.position().standing()}"
   if game.is_won_at_par() { "{win}. That's par!" } else { "{win}, and par is {game.par}." }

@@ -181,7 +181,7 @@ test "any mix of moves, refused lines and undo leaves the model's panels" (
       reply = respond(edit game, notation.format(place, moves))
       is_allowed = model.after(place, history + moves) is not none
       if is_allowed {
-        expect reply is :say(text) and text.contains(board.draw(place, game.position()))
+        expect reply is :say(text) and text.contains(text_map.draw(place, game.position()))
         history += moves
       } else {
         expect reply is :refuse(reason) and reason.lines().size == 1

@@ -47,7 +47,7 @@ fn draw_victory(edit pen: Pen, game: Game, size: Point) {
   })
 
   if game.is_won_at_par() { score.draw_cheer(edit pen, xy(middle - 10, 455)) }
-  score.draw_board(edit pen, game, size)
+  score.draw(edit pen, game, size)
 }
 
 fn draw_defeat(edit pen: Pen, game: Game, size: Point) {

@@ -34,7 +34,7 @@ fn play(place: Village, save_comic: fn(Game) fails io.Error) -> Session {
   is_keyboard = Terminal.is_terminal(:input)
   Console.print(driver.greeting(game))
   while not game.is_won_at_par() {
-    // Someone at a keyboard can keep the comic open, and use it as their board.
+    // Someone at a keyboard can keep the comic open, and play from it.
     if is_keyboard {
       save_comic(game)
       io.write_stdout("turn {game.turn()}> ")

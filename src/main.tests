@@ -5,7 +5,7 @@ import ./rules { Move }
 import ./samples
 import ./village
 
-fn with_tool(scene: fn()) { scenarios.run(main, autostart: false, scene) }
+fn with_tool(steps: fn()) { scenarios.run(main, autostart: false, steps) }
 
 const solution_of_3 = """
   eat L, eat Q, tell B

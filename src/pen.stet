@@ -35,21 +35,21 @@ pub table Ink | color: Str {
 }
 
 // `shake` is how far a point may stray from where it was meant to be.
-pub type Pen { rng: Rng, shake: F64, marks: Html = "" }
+pub type Pen { rng: Rng, shake: F64, drawn: Html = "" }
 
 pub fn Pen.new(seed: Int, shake: F64) -> Pen { Pen { rng: random.new(seed), shake } }
 
-pub fn Pen.finish(take self) -> Html { @marks }
+pub fn Pen.finish(take self) -> Html { @drawn }
 
 // Returns a number between -size and size.
 pub fn Pen.stray(edit self, size: F64) -> F64 { (@rng.float() * 2 - 1) * size }
 
-pub fn Pen.add(edit self, drawing: Html) { @marks.add(drawing) }
+pub fn Pen.add(edit self, drawing: Html) { @drawn.add(drawing) }
 
 // Adds a drawing with its origin at a point. The tilt is in degrees, clockwise.
 pub fn Pen.place(edit self, drawing: Html, at: Point, scale: F64 = 1, tilt: F64 = 0) {
   transform = "translate({pair(at)}) rotate({tilt.to_fixed(0)}) scale({scale.to_fixed(2)})"
-  @marks.add("<g transform='{transform}'>{drawing}</g>\n")
+  @drawn.add("<g transform='{transform}'>{drawing}</g>\n")
 }
 
 // Draws a smooth line through some points.
@@ -99,7 +99,7 @@ pub fn Pen.scribble(edit self, size: Point, ink: Ink) {
     y += 33
   }
 
-  @marks.add("<g stroke-opacity='.55'>{strokes.finish()}</g>")
+  @drawn.add("<g stroke-opacity='.55'>{strokes.finish()}</g>")
 }
 
 pub fn ring(centre: Point, radii: Point, count: Size) -> List<Point> {
@@ -111,7 +111,7 @@ pub fn box(low: Point, high: Point) -> List<Point> {
 }
 
 fn Pen.draw(edit self, path: Str, fill: Ink, ink: Ink, width: F64) {
-  @marks.add(
+  @drawn.add(
     "<path d='{path}' fill='{fill.color}' stroke='{ink.color}' stroke-width='{width.to_fixed(0)}'/>"
   )
 }

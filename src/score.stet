@@ -5,16 +5,17 @@ import ./lettering { Style }
 import ./pen { Ink, Pen, Point, box, polar, xy }
 import ./village { Corner, corner_count }
 
-const board_height = 132.0
+const strip_height = 132.0
 const widest_roof = 76.0
 
-// Draws a board across the foot of a panel, with a roof for each villager that par would save.
-pub fn draw_board(edit pen: Pen, game: Game, size: Point) {
+// Draws the score on a strip across the foot of a panel, with a roof for each villager that par
+// would save.
+pub fn draw(edit pen: Pen, game: Game, size: Point) {
   position = game.position()
   saved = List
     .filled_by(corner_count, corner => Corner(corner))
     .filter(corner => not position.houses[corner].is_buried)
-  (middle, top) = (size.x / 2, size.y - board_height)
+  (middle, top) = (size.x / 2, size.y - strip_height)
   pen.polygon(box(xy(-20, top), size + xy(20, 20)), :white, 9)
   lettering.write(edit pen, "Saved {saved.size}. Par is {game.par}.", xy(middle, top + 33), Style {
     height: 30,

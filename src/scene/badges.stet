@@ -12,7 +12,7 @@ pub fn draw(edit pen: Pen, corner: Corner, turns: u8, edit taken: List<Disc>) {
     radius: 20,
   })
 
-  badge = room.best(choices, taken, choice => [choice])
+  badge = room.clearest(choices, taken, choice => [choice])
   pen.oval(badge.centre, xy(17, 17), :red, 4)
   lettering.write(edit pen, "{turns}", badge.centre, Style { height: 17, ink: :white, weight: 5 })
   taken.push(badge)

@@ -35,13 +35,13 @@ pub fn find_room(
   // The pot can't hold the word, so the winning bubble stays with whoever said it.
   speaker = if position.outcome is :won { before.word } else { position.word }
   choices = bubble_choices(village, speaker, is_sunk: position.houses[speaker].is_buried)
-  bubble = room.best(choices, taken, choice => choice.balloon())
+  bubble = room.clearest(choices, taken, choice => choice.balloon())
   taken += bubble.balloon() + bubble.tail()
   bubble
 }
 
-// Lists the places for a bubble, best first. It trails behind the word, unless it would hide a
-// street or leave the panel, and in each place it can shrink to make way.
+// Lists the places for a bubble, in order of preference. It trails behind the word, unless it would
+// hide a street or leave the panel, and in each place it can shrink to make way.
 fn bubble_choices(village: Village, speaker: Corner, is_sunk: Bool) -> List<Bubble> {
   var in_open = List<Bubble>(), squeezed = List<Bubble>()
   for side in [-1, 1].filter(side => 0 <= column_of(speaker) + side < columns) {

@@ -63,7 +63,7 @@ fn draw_gulp(edit pen: Pen, corner: Corner, edit taken: List<Disc>) {
   choices = gulp_choices
     .map(choice => Gulp { ..choice, centre: spot(corner) + choice.centre })
     .filter(choice => choice.discs().all(disc => clear_area.holds(disc)))
-  gulp = room.best(choices, taken, choice => choice.discs())
+  gulp = room.clearest(choices, taken, choice => choice.discs())
   style = Style { height: gulp.height, ink: :white, halo: :black, weight: 4.6, tilt: gulp_tilt }
   lettering.write(edit pen, "Gulp", gulp.centre, style)
   taken += gulp.discs()

@@ -1,4 +1,4 @@
-// Finds room for a small mark in a crowded picture. What's there already is measured in discs.
+// Finds room for a small thing in a crowded picture. What's there already is measured in discs.
 import ../pen { Point }
 
 pub data Disc { centre: Point, radius: F64 }
@@ -10,7 +10,7 @@ pub fn band(from: Point, to: Point, radius: F64) -> List<Disc> {
 }
 
 // Returns the first choice whose shape is clear of all that's taken, or else the nearest to clear.
-pub fn best<T: Copy>(choices: [T], taken: [Disc], shape_of: fn(T) -> List<Disc>) -> T {
+pub fn clearest<T: Copy>(choices: [T], taken: [Disc], shape_of: fn(T) -> List<Disc>) -> T {
   choices.min_by(choice => overlap(shape_of(choice), taken)) else panic("there's a choice")
 }
 

@@ -43,9 +43,9 @@ fn draw_street(edit canvas: List<List<u8>>, from: Corner, to: Corner) {
     return
   }
 
-  mark: u8 = if from_x == to_x { '|' } else if from_x < to_x { '\\' } else { '/' }
+  stroke: u8 = if from_x == to_x { '|' } else if from_x < to_x { '\\' } else { '/' }
   for down in 1..line_pitch {
-    canvas[y + down][from_x + (to_x - from_x) * down / line_pitch] = mark
+    canvas[y + down][from_x + (to_x - from_x) * down / line_pitch] = stroke
   }
 }
 

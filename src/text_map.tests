@@ -57,11 +57,11 @@ fn read_map(map: Str) -> Reading {
     }
   }
 
-  // Any other street is two marks, one above the other, that lean the way it goes.
+  // Any other street is two strokes, one above the other, that lean the way it goes.
   for row in 0..3 {
     uppers = lines[3 * row + 1]
     lowers = lines[3 * row + 2]
-    expect uppers.map(mark => mark.text) == lowers.map(mark => mark.text)
+    expect uppers.map(stroke => stroke.text) == lowers.map(stroke => stroke.text)
     for i, upper in uppers {
       from = nearest_column(corners, row, upper)
       to = nearest_column(corners, row + 1, lowers[i])
@@ -73,8 +73,8 @@ fn read_map(map: Str) -> Reading {
   Reading { corners: corners.map(token => token.text), streets }
 }
 
-fn nearest_column(corners: [Token], row: Int, mark: Token) -> Int {
-  corners[(6 * row)..(6 * row + 6)].find_min_by(corner => (corner.middle - mark.middle).abs())
+fn nearest_column(corners: [Token], row: Int, stroke: Token) -> Int {
+  corners[(6 * row)..(6 * row + 6)].find_min_by(corner => (corner.middle - stroke.middle).abs())
     else panic("a row has corners")
 }
 
