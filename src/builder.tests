@@ -16,7 +16,7 @@ fn wins_hungry(game: Model, turns: Int) -> Bool {
 
 test "a seeded village is won in the model, but not without eating" {
   place = build(each(Int.min_value(), -1, 0, 1, 2, 3, 4, 5, 6, 7, Int.max_value()))
-  plan = solver.solve(place, opening(place)) else panic("the village can't be won")
+  plan = samples.winning_moves(place)
   var game = Model.new(place)
   expect not wins_hungry(game, corner_count)
   for move in plan { expect game.make(move) }
@@ -74,9 +74,9 @@ fn expect_puzzle(place: Village) {
   expect not routes.any(route => model_rush_wins(place, route))
 
   plan = samples.winning_moves(place)
-  corners = List.filled_by(corner_count, corner => Corner(corner))
   expect model.after(place, plan) is some(end) and end.is_won()
-  expect corners.count(corner => plan.has(:eat(corner)) and plan.has(:tell(corner))) >= 2
+  expect village.all_corners.count(corner => plan.has(:eat(corner)) and plan.has(:tell(corner)))
+    >= 2
 }
 
 test "in the first hundred villages, the pot is far off, and can't be shut in or rushed" {

@@ -7,7 +7,7 @@ import ./rules { Move }
 import ./samples { eat, game_of, lane, tell }
 import ./solver
 import ./svg { Area, Inset, Page }
-import ./village { Village }
+import ./village { Village, all_corners }
 
 // Returns each line of lettering, in the order in which it's drawn.
 fn lines_of(svg: Str) -> List<Text> {
@@ -75,7 +75,7 @@ fn expect_heading(sheet: Page, game: Game, number: Size, plain: Model) {
 
   // A spoon is a handle and a bowl.
   expect sheet.picture.shapes.count(shape => shape.fill == :grey and strip.has(shape.middle()))
-    == 2 * (2 - readback.corners.count(corner => plain.is_full(corner)))
+    == 2 * (2 - all_corners.count(corner => plain.is_full(corner)))
 }
 
 fn expect_reading_order(sheet: Page) {
@@ -90,7 +90,7 @@ fn expect_reading_order(sheet: Page) {
 }
 
 fn shows_whole_village(inset: Inset) -> Bool {
-  readback.corners.all(corner => {
+  all_corners.all(corner => {
     inset.view.has(stage.spot(corner) - xy(60, 60))
       and inset.view.has(stage.spot(corner) + xy(60, 60))
   })
@@ -220,7 +220,7 @@ test "after any loss, typing the banner in place of the next turn saves the game
 }
 
 fn expect_circles(mark: Mark, moves: [Move]) {
-  for corner in readback.corners {
+  for corner in all_corners {
     expect mark.circled.contains(village.initial(corner))
       == (moves.has(:eat(corner)) or moves.has(:tell(corner)))
   }

@@ -1,6 +1,6 @@
 import ./builder
 import ./model { Model }
-import ./samples { eat, game_of, lane, tell }
+import ./samples { SmallSeed, eat, game_of, lane, tell }
 
 fn answer(edit game: Game, line: Str) -> Text {
   :say(text) = respond(edit game, line) else panic("the line should be accepted")
@@ -121,7 +121,6 @@ type Action =
 
 type Idle = map | help | hint | best | gibberish
 type Actions = List<Action> where it.size <= 30
-type SmallSeed = Int where 0 <= it < 8
 
 // Returns the moves of the line that an action types, which has at most one turn.
 fn moves_for(action: Action, edit game: Game, plain: Model) -> List<Move> {
@@ -170,8 +169,7 @@ test "any mix of moves, refused lines and undo leaves the model's panels" (
     // No move follows the end of a game. Undoing it here lets the other actions be tried.
     if action is :undo or game.is_over() {
       expect (answer(edit game, "undo") == "There's nothing to take back.") == history.is_empty()
-      _ = history.pop()
-      while history.last() is some(:eat(_)) { _ = history.pop() }
+      model.undo(edit history)
     } else if action is :idle(:gibberish) {
       expect respond(edit game, "gibberish") is :refuse(_)
     } else if action is :idle(idle) {

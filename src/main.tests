@@ -2,7 +2,7 @@
 import server/scenarios { CommandResult, read_file, run_command }
 import ./model
 import ./rules { Move }
-import ./samples
+import ./samples { SmallSeed }
 import ./village
 
 fn with_tool(steps: fn()) { scenarios.run(main, autostart: false, steps) }
@@ -521,7 +521,6 @@ type Line =
   | garbled(u8)
 
 type Lines = List<Line> where it.size <= 12
-type SmallSeed = Int where 0 <= it < 8
 
 const idle_lines: [Str] = ["", "  ", "map", "help", "HINT", "best"]
 const garbled_lines: [Str] = ["tel B", "tell", "eat zed", "wait, wait", "undo 2", "stop", "é"]
@@ -567,8 +566,7 @@ fn Script.add(edit self, line: Line) {
     :any_move(move) => @add_move(move)
     :undo => {
       @lines.push("undo")
-      _ = @history.pop()
-      while @history.last() is some(:eat(_)) { _ = @history.pop() }
+      model.undo(edit @history)
     }
     :solve => {
       @lines.push("solve")

@@ -163,6 +163,12 @@ pub fn after(village: Village, moves: [Move]) -> Model? {
   game
 }
 
+// Takes back this turn's orders, or else the last turn along with its orders.
+pub fn undo(edit history: List<Move>) {
+  _ = history.pop()
+  while history.last() is some(:eat(_)) { _ = history.pop() }
+}
+
 pub fn Model.expect_same(self, position: Position) {
   expect position.word == @word
   expect (position.outcome == :won) == @is_won()

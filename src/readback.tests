@@ -3,12 +3,10 @@ import ./model { Model }
 import ./pen { Ink, Point, xy }
 import ./scene/stage { spot }
 import ./svg { Area, Inset, Label, Page, Picture, Shape }
-import ./village { Corner, corner_count }
-
-pub const corners = List.filled_by(corner_count, corner => Corner(corner))
+import ./village { Corner, all_corners }
 
 pub fn corner_near(point: Point) -> Corner {
-  corners.min_by(corner => (spot(corner) - point).length()) else panic("there are corners")
+  all_corners.min_by(corner => (spot(corner) - point).length()) else panic("there are corners")
 }
 
 fn farthest(shape: Shape, from: Point) -> Point {
@@ -127,7 +125,7 @@ fn texts_at(labels: [Label], corner: Corner) -> Text {
 // `holder` is whoever has the word, or has just said it to the pot.
 pub fn expect_scene(picture: Picture, game: Model, holder: Int) {
   expect streets(picture).sorted() == game.streets().sorted()
-  for corner in corners {
+  for corner in all_corners {
     expect_corner(picture, game, corner)
     if not game.flooded.has(corner) { expect_doorstep(picture, game, corner) }
   }
@@ -136,7 +134,7 @@ pub fn expect_scene(picture: Picture, game: Model, holder: Int) {
   expect_ways_to_pot(picture, game, holder)
   expect_bubble(picture, holder, game.streets())
   expect_speech(picture, game, holder)
-  expect full_mouths(picture) == corners.count(corner => game.is_full(corner))
+  expect full_mouths(picture) == all_corners.count(corner => game.is_full(corner))
   expect (bubble(picture).text == "Stop!")
     == (game.is_won() or not (game.is_over() or game.is_full(holder)))
 }
@@ -188,7 +186,7 @@ fn expect_corner(picture: Picture, game: Model, corner: Corner) {
 
 // Porridge runs up to a standing house only along its streets from buried corners.
 fn expect_doorstep(picture: Picture, game: Model, corner: Corner) {
-  for other in corners {
+  for other in all_corners {
     if other == corner or (spot(other) - spot(corner)).length() > 250 { continue }
 
     // A flooded diagonal is so wide that its bank touches the houses on either side.
@@ -262,13 +260,13 @@ pub fn expect_arrow_and_gulps(page: Page, inset: Inset, before: Model, game: Mod
     needed += found.head
   }
 
-  swallowers = corners.filter(corner => before.is_full(corner) and not game.is_full(corner))
+  swallowers = all_corners.filter(corner => before.is_full(corner) and not game.is_full(corner))
   expect gulps(picture).map(gulp => corner_near(gulp.at)) == swallowers
   for gulp in gulps(picture) {
     expect shows_whole(picture, gulp) and gulp.size.y >= 14
 
     // It's well nearer to the middle of its own house than to any other.
-    distances = corners.map(corner => (spot(corner) - xy(0, 15) - gulp.at).length()).sorted()
+    distances = all_corners.map(corner => (spot(corner) - xy(0, 15) - gulp.at).length()).sorted()
     expect distances[0] < 85 and distances[0] < 0.85 * distances[1]
     needed += gulp.points()
   }
@@ -294,7 +292,7 @@ pub fn street_from_pot(picture: Picture, pot: Corner, corner: Corner) -> F64 {
 // else. On the winning turn, the arrow stands for the street that it's on.
 fn expect_ways_to_pot(picture: Picture, game: Model, holder: Int) {
   pot = game.village.pot
-  for corner in corners {
+  for corner in all_corners {
     if corner == pot or (spot(corner) - spot(pot)).length() > 250 { continue }
     if game.is_won() and corner == holder { continue }
     in_sight = street_from_pot(picture, pot, corner)
@@ -331,7 +329,7 @@ pub fn marks(page: Page) -> List<Mark> {
     // tall. A close-up may have confetti, which is under 30 long.
     circles =
       outlines(inset.picture).filter(line => line.area.size.y > max(30.0, 0.8 * line.area.size.x))
-    circled = corners.filter(corner => circles.any(circle => circle.area.has(spot(corner))))
+    circled = all_corners.filter(corner => circles.any(circle => circle.area.has(spot(corner))))
     frames = outlines(page.picture).filter(line => line.area.has(low) and line.area.has(low + size))
     inks = (circles + frames).map(line => line.ink)
       + banners.map(label => page.picture.fill_at(label.at))

@@ -7,6 +7,9 @@ import ./rules { Move, Position }
 import ./solver
 import ./village { ChewingTime, Corner, Street, Village, corner_count }
 
+// A generated test picks among a few seeded villages, and varies what is played in them.
+pub type SmallSeed = Int where 0 <= it < 8
+
 pub fn at(letter: u8) -> Corner { letter - 'A' }
 
 // Each word of `roads` is a run of corners, so "ABC BH" has the streets A-B, B-C and B-H. The old

@@ -2,7 +2,7 @@ import ./readback
 import ./rules { Move }
 import ./samples { Slope, eat, game_of, lane, lattice, tell }
 import ./svg
-import ./village { Street, Village }
+import ./village { Street, Village, all_corners }
 
 fn last_scene(game: Game) -> Text { draw(game, game.panels.size - 1).into_text() }
 
@@ -34,12 +34,12 @@ test "roofs, badges and the bubble can be read, whoever chews and whoever is cir
   eater = each(0..23)
   place.old_woman =
     each(place.neighbours[eater].filter(from => from != 23 and not place.has_street(from, 23)))
-  for corner in readback.corners {
+  for corner in all_corners {
     if corner != place.old_woman { place.neighbours[corner].push_unique(23) }
   }
 
   game = game_of(place, [:eat(eater), :tell(eater)])
-  circles = Circles { corners: readback.corners, ink: :red }
+  circles = Circles { corners: all_corners, ink: :red }
   readback.expect_legible(svg.picture_of(draw(game, 1, circles).text()))
 }
 

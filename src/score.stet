@@ -3,7 +3,7 @@ import ./figures
 import ./game { Game }
 import ./lettering { Style }
 import ./pen { Ink, Pen, Point, box, polar, xy }
-import ./village { Corner, corner_count }
+import ./village { all_corners }
 
 const strip_height = 132.0
 const widest_roof = 76.0
@@ -12,9 +12,7 @@ const widest_roof = 76.0
 // would save.
 pub fn draw(edit pen: Pen, game: Game, size: Point) {
   position = game.position()
-  saved = List
-    .filled_by(corner_count, corner => Corner(corner))
-    .filter(corner => not position.houses[corner].is_buried)
+  saved = all_corners.filter(corner => not position.houses[corner].is_buried)
   (middle, top) = (size.x / 2, size.y - strip_height)
   pen.polygon(box(xy(-20, top), size + xy(20, 20)), :white, 9)
   lettering.write(edit pen, "Saved {saved.size}. Par is {game.par}.", xy(middle, top + 33), Style {

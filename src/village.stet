@@ -9,6 +9,8 @@ pub const villager_count = corner_count - 1
 // apart from the corner where the pot stands.
 pub type Corner = Int where 0 <= it < corner_count
 
+pub const all_corners = List.filled_by(corner_count, corner => Corner(corner))
+
 // How many turns a mouthful lasts, counting the turn in which it's eaten.
 pub type ChewingTime = u8 where 2 <= it <= 4
 

@@ -5,6 +5,10 @@ test "a street runs both ways, and only between its ends" {
   expect not lane().has_street(at('A'), at('C'))
 }
 
+test "all 24 corners are listed, in reading order" {
+  expect all_corners.map(corner => Text(initial(corner))).join("") == "ABCDEFGHIJKLMNOPQRSTUVWX"
+}
+
 test "each villager's initial is their corner's letter" {
   corner = each(0..corner_count)
   expect at(initial(corner)[0]) == corner

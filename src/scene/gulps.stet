@@ -2,7 +2,7 @@
 import ../lettering { Style }
 import ../pen { Pen, Point, xy }
 import ../rules { Position }
-import ../village { Corner, Village, corner_count }
+import ../village { Corner, Village, all_corners }
 import ./camera { View }
 import ./room { Disc }
 import ./stage { spot }
@@ -42,7 +42,7 @@ pub fn draw(
 }
 
 fn swallowers(before: Position, position: Position) -> List<Corner> {
-  List.filled_by(corner_count, corner => Corner(corner)).filter(corner => {
+  all_corners.filter(corner => {
     before.houses[corner].is_chewing() and not position.houses[corner].is_chewing()
   })
 }
