@@ -1,13 +1,14 @@
-// These tests run the real main on a simulated machine.
+// These tests run the real main on a simulated machine. So do those in commands/, which share the
+// helpers and games at the top of this file.
 import server/scenarios { CommandResult, read_file, run_command }
-import ./model
-import ./rules { Move }
-import ./samples { SmallSeed }
-import ./village
 
-fn with_tool(steps: fn()) { scenarios.run(main, autostart: false, steps) }
+pub fn with_tool(steps: fn()) { scenarios.run(main, autostart: false, steps) }
 
-const solution_of_3 = """
+pub fn pipe(seed: Int, lines: [Text]) -> CommandResult {
+  run_command("play {seed}", input: lines.map(line => "{line}\n").join(""))
+}
+
+pub const solution_of_3 = """
   eat L, eat Q, tell B
   tell C
   eat L, tell D
@@ -18,14 +19,7 @@ const solution_of_3 = """
 
   """
 
-test "solve prints a line for each turn" with scenarios {
-  with_tool(() => {
-    expect run_command("solve 3")
-      == CommandResult { stdout: solution_of_3, stderr: "The comic is in comic.svg\n" }
-  })
-}
-
-const best_of_3 = """
+pub const best_of_3 = """
   eat L, eat Q, tell B
   tell C
   eat Q, eat V, tell D
@@ -35,6 +29,16 @@ const best_of_3 = """
   tell pot
 
   """
+
+pub const loss_of_3 = "eat L Q, tell B\ntell C\ntell D\n"
+pub const offer = "Type undo to take back a turn, or quit.\n"
+
+test "solve prints a line for each turn" with scenarios {
+  with_tool(() => {
+    expect run_command("solve 3")
+      == CommandResult { stdout: solution_of_3, stderr: "The comic is in comic.svg\n" }
+  })
+}
 
 const best_of_15 = """
   eat E, eat Q, tell B
@@ -73,17 +77,6 @@ test "what solve prints wins when it's typed into play" with scenarios {
   })
 }
 
-test "play stops reading at quit, and at a win at par" with scenarios {
-  with_tool(() => {
-    expect not run_command("play 3", input: "quit\nsolve\n").stdout.contains("Turn 1:")
-    result = run_command("play 3", input: "{best_of_3}this line is never read\n")
-    expect result.exit_code == 0
-      and result.stdout.ends_with("You win!\nYou saved 14. That's par!\n")
-    expect run_command("play 18", input: "solve\nundo\n").stdout
-      .ends_with("You win!\nYou saved 1. That's par!\n")
-  })
-}
-
 test "playing the solver's moves makes the solver's comic" with scenarios {
   with_tool(() => {
     _ = run_command("solve 3")
@@ -113,31 +106,6 @@ test "at a keyboard, the comic is redrawn after each turn" with scenarios {
   })
 }
 
-test "a typo stops a piped game at its line, with the comic so far" with scenarios {
-  with_tool(() => {
-    quitter = run_command("play 3 --out quit.svg", input: "eat L Q, tell B\nquit\n")
-    lines =
-      "eat L Q, tell B\ntel C\neat L, tell D\neat K, tell J\neat L, tell K\ntell L\ntell pot\n"
-    expect run_command("play 3", input: lines) == CommandResult {
-      exit_code: 1,
-      stdout: "{quitter.stdout}That isn't a move. Type help to see the moves.\n",
-      stderr: "The comic is in comic.svg\nmouthful: stopped at line 2\n",
-    }
-
-    expect read_file("comic.svg") == read_file("quit.svg")
-  })
-}
-
-test "a forbidden move stops a piped game, and a blank line or an idle undo is just counted"
-    with scenarios {
-  with_tool(() => {
-    result = run_command("play 3", input: "undo\n\neat L Q\neat X\ntell B\n")
-    expect result.exit_code == 1 and result.stderr.ends_with("stopped at line 4\n")
-    expect result.stdout.contains("Free spoons: 2\nThere's nothing to take back.\n")
-    expect result.stdout.ends_with("Free spoons: 0\nBoth spoons are in use.\n")
-  })
-}
-
 test "at a keyboard, a refused line is explained and the game goes on" with scenarios {
   with_tool(() => {
     player = scenarios.start_command("play 3", has_terminal: true)
@@ -146,62 +114,6 @@ test "at a keyboard, a refused line is explained and the game goes on" with scen
     shown = player.terminal_output()
     expect shown.contains("That isn't a move.") and shown.contains("No street leads from")
     expect shown.contains("You win!") and not shown.contains("stopped")
-  })
-}
-
-const loss_of_3 = "eat L Q, tell B\ntell C\ntell D\n"
-const advice_for_3 = "Rescue was last possible in panel 2. Turn 3 could have been: eat L, tell D\n"
-const offer = "Type undo to take back a turn, or quit.\n"
-
-const short_win_of_3 = """
-  You win!
-  You saved 6, and par is 14.
-  Par was last possible in panel 2. Turn 3 could have been: eat Q, eat V, tell D
-  {offer}
-  """
-
-test "a loss offers undo, and keeps its ending and its mark if it's left" with scenarios {
-  with_tool(() => {
-    result = run_command("play 3", input: loss_of_3 + each("", "quit\nundo\n"))
-    expect result.exit_code == 0 and result.stdout.ends_with("You lose.\n{advice_for_3}{offer}")
-    expect read_file("comic.svg") is some(svg)
-      and svg.contains("no way to the pot.")
-      and svg.contains("Last chance! Next: eat L, tell D")
-  })
-}
-
-test "the last chance can be tried after a loss, and wins the solver's comic" with scenarios {
-  with_tool(() => {
-    _ = run_command("solve 3 --out solved.svg")
-    rescue = "undo\neat L, tell D\neat K, tell J\neat L, tell K\ntell L\ntell pot\n"
-    result = run_command("play 3", input: "{loss_of_3}{rescue}")
-    expect result.exit_code == 0 and result.stdout.ends_with(short_win_of_3)
-    expect read_file("comic.svg") == read_file("solved.svg")
-  })
-}
-
-test "after a loss, a hint finds no rescue, map shows the loss, and a move is refused"
-    with scenarios {
-  with_tool(() => {
-    loss = run_command("play 3 --out lost.svg", input: loss_of_3).stdout
-    lost_map = loss.cut_text("Turn 3: Cleo tells Dirk.\n").1 else panic("turn 3 is played")
-    expect run_command("play 3", input: "{loss_of_3}hint\nmap\nwait\nundo\n") == CommandResult {
-      exit_code: 1,
-      stdout: "{loss}Nothing can save the village now. {advice_for_3}{lost_map}The game is over.\n",
-      stderr: "The comic is in comic.svg\nmouthful: stopped at line 6\n",
-    }
-
-    expect read_file("comic.svg") == read_file("lost.svg")
-  })
-}
-
-test "a loss on the first turn is undone to the opening" with scenarios {
-  with_tool(() => {
-    result = run_command("play 3", input: "tell B\nsolve\nundo\nundo\nhint\nquit\nwait\n")
-    advice = "Rescue was last possible in panel 0. Turn 1 could have been: eat L, eat Q, tell B\n"
-    expect result.exit_code == 0
-    expect result.stdout.contains("{advice}{offer}Nothing can save the village now. {advice}")
-    expect result.stdout.ends_with("There's nothing to take back.\nTry: eat L, eat Q, tell B\n")
   })
 }
 
@@ -219,58 +131,6 @@ test "at a keyboard, a loss is drawn before the next prompt, and undo rubs it ou
     expect read_file("comic.svg") == read_file("before.svg")
     player.type_text("quit\n")
     expect player.wait_for_exit(1s) == 0
-  })
-}
-
-test "after a win below par, the driver reads on until quit or a refused line" with scenarios {
-  with_tool(() => {
-    quitter = run_command("play 3", input: "{loss_of_3}best\nundo\nbest\nsolve\nquit\nwait\n")
-    expect quitter.exit_code == 0 and quitter.stdout.ends_with(short_win_of_3)
-    typo = run_command("play 3", input: "{solution_of_3}this line is read\n")
-    expect typo.exit_code == 1 and typo.stderr.ends_with("stopped at line 8\n")
-
-    result = run_command("play 2", input: "solve\nwait\nundo\n")
-    expect result.exit_code == 1 and result.stderr.ends_with("stopped at line 2\n")
-    expect result.stdout.ends_with("""
-      You saved 1, and par is 5.
-      Par was last possible in panel 0. Turn 1 could have been: eat L, eat Q, tell A
-      {offer}The game is over.
-
-      """)
-  })
-}
-
-test "a win below par needs no hint, is shown again by map, and can be undone and bettered"
-    with scenarios {
-  with_tool(() => {
-    win = run_command("play 1", input: "solve\n").stdout
-    won_map = win.cut_text("Turn 9: Klara tells the pot.\n").1 else panic("turn 9 is played")
-    expect won_map.ends_with("""
-      You saved 12, and par is 14.
-      Par was last possible in panel 6. Turn 7 could have been: eat K, eat P, tell K
-      {offer}
-      """)
-
-    lines = "solve\nhint\nbest\nsolve\nmap\nundo\nundo\nbest\nundo\nbest\neat K, eat P, tell K\nwait\ntell pot\n"
-    result = run_command("play 1", input: lines)
-    expect result.stdout.starts_with(win + "The pot has already stopped.\n".repeat(3) + won_map)
-    expect result.stdout.lines().filter(line => line.starts_with("You can save"))
-      == ["You can save 13. Try: eat U, wait", "You can save 14. Try: eat K, eat P, tell K"]
-    expect result.exit_code == 0 and result.stdout.ends_with("You saved 14. That's par!\n")
-  })
-}
-
-test "a win below par that's undone leaves no trace" with scenarios {
-  (seed, undone) = (each(1, 2, 3), each(1, 3))
-  place = builder.build(seed)
-  turns = notation.format_turns(place, samples.winning_moves(place))
-  with_tool(() => {
-    expected = pipe(seed, turns[..turns.size - undone] + ["help", "map", "hint", "best"])
-    comic_without = read_file("comic.svg")
-    undos = List.filled(undone, Text("undo"))
-    result = pipe(seed, turns + undos + ["help", "map", "hint", "best"])
-    expect result.exit_code == 0 and after_help(result) == after_help(expected)
-    expect read_file("comic.svg") == comic_without
   })
 }
 
@@ -505,136 +365,4 @@ test "a refused pace reads no moves, and saves no comic" with scenarios {
       == CommandResult { exit_code: 2, stderr: "mouthful: village 1 can't be won with --chew 4\n" }
     expect read_file("comic.svg") is none
   })
-}
-
-// What comes next in a piped game. `good` is the solver's next few moves, `finest` is the best win,
-// `lose` is waiting until the game is lost, and another `u8` picks from a list.
-type Line =
-  | good(count: u8)
-  | finest
-  | lose
-  | allowed(u8)
-  | any_move(Move)
-  | undo
-  | solve
-  | idle(u8)
-  | garbled(u8)
-
-type Lines = List<Line> where it.size <= 12
-
-const idle_lines: [Str] = ["", "  ", "map", "help", "HINT", "best"]
-const garbled_lines: [Str] = ["tel B", "tell", "eat zed", "wait, wait", "undo 2", "stop", "é"]
-
-// What has been piped in, and what the model makes of it. `history` has the moves that stand.
-data Script {
-  place: village.Village,
-  par: Int,
-  lines: List<Text> = [],
-  history: List<Move> = [],
-  is_refused: Bool = false,
-}
-
-fn Script.plain(self) -> model.Model {
-  model.after(@place, @history) else panic("the history has only allowed moves")
-}
-
-fn Script.has_ended(self) -> Bool {
-  @is_refused or (@plain().is_won() and @plain().unburied().size == @par)
-}
-
-fn Script.plan(self) -> List<Move> {
-  solver.solve(@place, samples.after(@place, @history)) else []
-}
-
-fn Script.add_move(edit self, move: Move) {
-  @lines.push(notation.format(@place, [move]))
-  @is_refused = model.after(@place, @history + [move]) is none
-  if not @is_refused { @history.push(move) }
-}
-
-fn Script.add(edit self, line: Line) {
-  match line {
-    :good(count) => for move in @plan().first_items(count % 8) { @add_move(move) }
-    :finest => for move in best_plan(@place, samples.after(@place, @history)) else [] {
-      @add_move(move)
-    }
-    :lose => while not @plain().is_over() { @add_move(:wait) }
-    :allowed(pick) => {
-      choices = @plain().allowed_moves()
-      @add_move(if choices.is_empty() { :wait } else { choices[pick % choices.size] })
-    }
-    :any_move(move) => @add_move(move)
-    :undo => {
-      @lines.push("undo")
-      model.undo(edit @history)
-    }
-    :solve => {
-      @lines.push("solve")
-      @history += @plan()
-    }
-    :idle(pick) => @lines.push(idle_lines[pick % idle_lines.size])
-    :garbled(pick) => {
-      @lines.push(garbled_lines[pick % garbled_lines.size])
-      @is_refused = true
-    }
-  }
-}
-
-fn pipe(seed: Int, lines: [Text]) -> CommandResult {
-  run_command("play {seed}", input: lines.map(line => "{line}\n").join(""))
-}
-
-test "a piped game exits with 0 exactly when no line is refused, and draws the moves that stand" (
-  seed: SmallSeed,
-  lines: Lines,
-) with scenarios {
-  place = builder.build(seed)
-  var script = Script { place, par: Game.new(place).par }
-  for line in lines {
-    if not script.has_ended() { script.add(line) }
-  }
-
-  with_tool(() => {
-    // None of these may be read.
-    rest: List<Text> = if script.has_ended() { ["undo", "tel B", "solve"] } else { [] }
-    result = pipe(seed, script.lines + rest)
-    expect result.exit_code == Int(script.is_refused)
-    expect read_file("comic.svg") == comic.draw(samples.game_of(script.place, script.history), seed)
-    if script.is_refused {
-      expect result.stderr.ends_with("stopped at line {script.lines.size}\n")
-      before = pipe(seed, script.lines[..script.lines.size - 1])
-      expect result.stdout.strip_prefix(before.stdout) is some(reason) and reason.count("\n") == 1
-    } else {
-      expect result.stderr == "The comic is in comic.svg\n"
-    }
-  })
-}
-
-test "any loss that's undone leaves the game and the comic as if its turn had never been played"
-    with scenarios {
-  seed = each(0..12)
-  place = builder.build(seed)
-  moves = samples.losing_moves(place, seed)
-
-  // The orders to eat have lines of their own, and still go with the turn.
-  lost = moves.map(move => notation.format(place, [move]))
-  turns = notation.format_turns(place, moves)
-  undone = min(each(1, 2), turns.size)
-  with_tool(() => {
-    expected = pipe(seed, turns[..turns.size - undone] + ["help", "map", "hint", "solve"])
-    comic_without = read_file("comic.svg")
-    undos = List.filled(undone, Text("undo"))
-    result = pipe(seed, lost + ["map", "solve"] + undos + ["help", "map", "hint", "solve"])
-    expect result.exit_code == 0 and result.stdout.count("You lose.") == 2
-
-    // The last `solve` offers undo too, if it wins below par.
-    expect result.stdout.count(offer) == 2 + expected.stdout.count("Par was last possible")
-    expect after_help(result) == after_help(expected)
-    expect read_file("comic.svg") == comic_without
-  })
-}
-
-// Returns what was printed after the last `help`.
-fn after_help(result: CommandResult) -> Text {
-  result.stdout.split_text("is porridge.\n").list().last() else panic("a split has a part")
 }
