@@ -108,6 +108,25 @@ test "a win below par needs no hint, is shown again by map, and can be undone an
   })
 }
 
+// Pipes in two games that should come to the same point, and then asks the same of each. Expects
+// the same answers and the same comic, and returns all that each game printed.
+fn expect_no_trace(seed: Int, undone: [Text], never_played: [Text], last: Text) -> (Text, Text) {
+  questions: List<Text> = ["help", "map", "hint", last]
+  expected = pipe(seed, never_played + questions)
+  comic_without = read_file("comic.svg")
+  result = pipe(seed, undone + questions)
+  expect result.exit_code == 0 and after_help(result) == after_help(expected)
+  expect read_file("comic.svg") == comic_without
+  (result.stdout, expected.stdout)
+}
+
+// Returns what was printed after the last `help`.
+fn after_help(result: CommandResult) -> Text {
+  result.stdout.split_text("is porridge.\n").list().last() else panic("a split has a part")
+}
+
+fn undos(count: Size) -> List<Text> { List.filled(count, Text("undo")) }
+
 test "any loss that's undone leaves the game and the comic as if its turn had never been played"
     with scenarios {
   seed = each(0..12)
@@ -117,36 +136,23 @@ test "any loss that's undone leaves the game and the comic as if its turn had ne
   // The orders to eat have lines of their own, and still go with the turn.
   lost = moves.map(move => notation.format(place, [move]))
   turns = notation.format_turns(place, moves)
-  undone = min(each(1, 2), turns.size)
+  count = min(each(1, 2), turns.size)
   with_tool(() => {
-    expected = pipe(seed, turns[..turns.size - undone] + ["help", "map", "hint", "solve"])
-    comic_without = read_file("comic.svg")
-    undos = List.filled(undone, Text("undo"))
-    result = pipe(seed, lost + ["map", "solve"] + undos + ["help", "map", "hint", "solve"])
-    expect result.exit_code == 0 and result.stdout.count("You lose.") == 2
+    undone = lost + ["map", "solve"] + undos(count)
+    (shown, shown_without) =
+      expect_no_trace(seed, undone, turns[..turns.size - count], last: "solve")
+    expect shown.count("You lose.") == 2
 
     // The last `solve` offers undo too, if it wins below par.
-    expect result.stdout.count(offer) == 2 + expected.stdout.count("Par was last possible")
-    expect after_help(result) == after_help(expected)
-    expect read_file("comic.svg") == comic_without
+    expect shown.count(offer) == 2 + shown_without.count("Par was last possible")
   })
 }
 
 test "a win below par that's undone leaves no trace" with scenarios {
-  (seed, undone) = (each(1, 2, 3), each(1, 3))
+  (seed, count) = (each(1, 2, 3), each(1, 3))
   place = builder.build(seed)
   turns = notation.format_turns(place, samples.winning_moves(place))
   with_tool(() => {
-    expected = pipe(seed, turns[..turns.size - undone] + ["help", "map", "hint", "best"])
-    comic_without = read_file("comic.svg")
-    undos = List.filled(undone, Text("undo"))
-    result = pipe(seed, turns + undos + ["help", "map", "hint", "best"])
-    expect result.exit_code == 0 and after_help(result) == after_help(expected)
-    expect read_file("comic.svg") == comic_without
+    _ = expect_no_trace(seed, turns + undos(count), turns[..turns.size - count], last: "best")
   })
-}
-
-// Returns what was printed after the last `help`.
-fn after_help(result: CommandResult) -> Text {
-  result.stdout.split_text("is porridge.\n").list().last() else panic("a split has a part")
 }
