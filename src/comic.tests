@@ -1,21 +1,25 @@
 import ./best
 import ./builder
-import ./driver
 import ./model { Model }
 import ./readback { Mark }
 import ./rules { Move }
-import ./samples { eat, game_of, lane, tell }
+import ./samples { eat, game_of, lane, tell, typed }
 import ./solver
 import ./svg { Area, Inset, Page }
 import ./village { Village, all_corners }
 
-// Returns each line of lettering, in the order in which it's drawn.
-fn lines_of(svg: Str) -> List<Text> {
-  svg.split_text("aria-label='").list()[1..].map(part => Text(part.cut('\'').0))
+// Draws a game's comic, and reads it back. The tests of the comic's parts use these too.
+pub fn page_of(game: Game, seed: Int, pace: ChewingTime? = none) -> Page {
+  svg.parse(draw(game, seed, pace))
+}
+
+pub fn solved_panel(seed: Int, number: Size) -> svg.Picture {
+  place = builder.build(seed)
+  page_of(game_of(place, samples.winning_moves(place)), seed).insets[number].picture
 }
 
 fn captions_of(game: Game) -> List<Text> {
-  lines_of(draw(game, 5)).filter(line => line.contains(" "))[3..]
+  svg.lines_of(draw(game, 5)).filter(line => line.contains(" "))[3..]
 }
 
 test "the comic has the opening, and then a panel for each turn" {
@@ -55,17 +59,6 @@ test "a finished game closes with its ending, in a narrow panel or a wide one" {
     == "Old Agnes has the word, but no way to the pot."
 }
 
-// Returns the model's game at the opening, and after each turn.
-fn turns_of(place: Village, moves: [Move]) -> List<Model> {
-  var plain = Model.new(place), turns: List<Model> = [plain]
-  for move in moves {
-    expect plain.make(move)
-    if move is not :eat(_) { turns.push(plain) }
-  }
-
-  turns
-}
-
 // The strip above a picture has the panel's number, its caption and the free spoons.
 fn expect_heading(sheet: Page, game: Game, number: Size, plain: Model) {
   area = sheet.insets[number].area
@@ -87,13 +80,6 @@ fn expect_reading_order(sheet: Page) {
     offset = inset.area.low - before.low
     expect offset.y > before.size.y + caption_height or (offset.y == 0 and offset.x > before.size.x)
   }
-}
-
-fn shows_whole_village(inset: Inset) -> Bool {
-  all_corners.all(corner => {
-    inset.view.has(stage.spot(corner) - xy(60, 60))
-      and inset.view.has(stage.spot(corner) + xy(60, 60))
-  })
 }
 
 test "each panel of a seeded village reads back as the game, whether won, lost or left" {
@@ -123,11 +109,11 @@ fn expect_games_read_back(place: Village, seed: Int, pace: ChewingTime?) {
     copy plan[..plan.size - 3],
   )
   game = game_of(place, moves)
-  sheet = svg.parse(draw(game, seed, pace))
-  turns = turns_of(place, moves)
+  sheet = page_of(game, seed, pace)
+  turns = model.turns_of(place, moves)
   last = turns[turns.size - 1]
   expect sheet.insets.size == turns.size + Int(last.is_over())
-  expect last.is_won() or shows_whole_village(sheet.insets[turns.size - 1])
+  expect last.is_won() or readback.shows_whole_village(sheet.insets[turns.size - 1])
   inks: List<Ink> = if last.is_won() {
     if last.unburied().size < game.par { [:blue] } else { [] }
   } else {
@@ -151,20 +137,9 @@ fn expect_games_read_back(place: Village, seed: Int, pace: ChewingTime?) {
   }
 }
 
-// Types lines into the driver, and returns the game with the last reply.
-fn typed(place: Village, lines: [Text]) -> (Game, Text) {
-  var game = Game.new(place), reply = ""
-  for line in lines {
-    expect not game.is_over()
-    if driver.respond(edit game, line) is :say(text) { reply = text }
-  }
-
-  (game, reply)
-}
-
 fn marks_in_village_3(lines: Str) -> List<Mark> {
   (game, _) = typed(builder.build(3), lines.split(';').map(line => Text(line)))
-  readback.marks(svg.parse(draw(game, 3)))
+  readback.marks(page_of(game, 3))
 }
 
 test "a mistake on the first turn marks the opening, however long the loss takes" {
@@ -201,10 +176,10 @@ test "after any loss, typing the banner in place of the next turn saves the game
   place = builder.build(seed)
   lines = notation.format_turns(place, samples.losing_moves(place, seed))
   (game, reply) = typed(place, lines)
-  sheet = svg.parse(draw(game, seed))
+  sheet = page_of(game, seed)
   [mark] = readback.marks(sheet) else panic("one panel should be marked")
   advice = mark.banner.trim_prefix("Last chance! Next: ")
-  expect mark.is_framed and shows_whole_village(sheet.insets[mark.panel])
+  expect mark.is_framed and readback.shows_whole_village(sheet.insets[mark.panel])
   readback.expect_clear_of_banner(sheet, sheet.insets[mark.panel])
   readback.expect_legible(sheet.insets[mark.panel].picture)
   expect reply.lines().last_items(2) == [
@@ -237,7 +212,7 @@ test "the solver's win is marked in blue where it fell short, unless that's undo
   ]
 
   var game = game_of(builder.build(3), samples.winning_moves(builder.build(3)))
-  expect game.undo() and readback.marks(svg.parse(draw(game, 3))).is_empty()
+  expect game.undo() and readback.marks(page_of(game, 3)).is_empty()
 }
 
 test "a game that misses par and is then lost has only the red mark" {
@@ -263,7 +238,7 @@ test "after any win below par, typing the banner in place of the next turn keeps
   (game, reply) = typed(place, lines)
   if game.is_won_at_par() { return }
 
-  sheet = svg.parse(draw(game, seed))
+  sheet = page_of(game, seed)
   [mark] = readback.marks(sheet) else panic("one panel should be marked")
   advice = mark.banner.trim_prefix("Last chance for par! Next: ")
   expect reply.lines().has(
@@ -274,9 +249,9 @@ test "after any win below par, typing the banner in place of the next turn keeps
   expect_circles(mark, notation.parse(place, advice))
 
   inset = sheet.insets[mark.panel]
-  turns = turns_of(place, moves)
+  turns = model.turns_of(place, moves)
   plain = turns[mark.panel]
-  expect mark.is_framed and mark.inks == [:blue] and shows_whole_village(inset)
+  expect mark.is_framed and mark.inks == [:blue] and readback.shows_whole_village(inset)
   readback.expect_clear_of_banner(sheet, inset)
   readback.expect_legible_page(sheet)
   readback.expect_scene(inset.picture, plain, plain.word)
@@ -286,88 +261,10 @@ test "after any win below par, typing the banner in place of the next turn keeps
 test "the banner doesn't cover the badge of an eater in the bottom row" {
   eater = "STUVWX"[each(0..6)]
   place = samples.village_of("ABCDE{Char(eater)}", pot: 'D')
-  sheet = svg.parse(draw(game_of(place, [eat('C'), tell('B'), eat(eater), tell('C'), :wait]), 5))
+  sheet = page_of(game_of(place, [eat('C'), tell('B'), eat(eater), tell('C'), :wait]), 5)
   expect readback.marks(sheet).map(mark => mark.panel) == [2]
   expect sheet.insets[2].picture.labels.any(label => label.text == "1")
   readback.expect_clear_of_banner(sheet, sheet.insets[2])
-}
-
-// Returns what the bubble says in each panel, with the close-up last.
-fn speech(sheet: Page) -> List<Text> {
-  sheet.insets.map(inset => Text(readback.bubble(inset.picture).text))
-}
-
-test "someone who is cut off with their mouth full can't say the word" {
-  (game, _) = typed(builder.build(13), [
-    "eat L, tell H",
-    "tell N",
-    "tell O",
-    "eat J L, tell I",
-    "tell C",
-    "tell J",
-    "eat B J, wait",
-  ])
-  expect game.position().outcome == :cut_off
-  expect speech(svg.parse(draw(game, 13))).last_items(3) == ["Stop!", "Mmph!", "Mmph!"]
-}
-
-test "a lost game's last panel and close-up show its holder as they are, however it was lost" {
-  var states = Set<(Bool, Bool)>()
-  for seed in 0..60 {
-    place = samples.scribbled(seed)
-    if solver.solve(place, rules.opening(place)) is none { continue }
-    moves = samples.losing_moves(place, seed)
-    last = model.after(place, moves) else panic("the moves are allowed")
-    [panel, close_up] = svg.parse(draw(game_of(place, moves), seed)).insets.last_items(2)
-      else panic("a finished game has a close-up")
-    readback.expect_speech(panel.picture, last, last.word)
-    _ = readback.expect_close_up(close_up.picture, last, last.word)
-    states.add((last.flooded.has(last.word), last.is_full(last.word)))
-  }
-
-  // The holder has been buried, chewing, and neither.
-  expect states.size == 3
-}
-
-test "nobody is eating in the close-up of a win that ends with both spoons free" {
-  place = builder.build(3)
-  game = game_of(place, samples.winning_moves(place))
-  expect game.position().free_spoons() == 2
-  expect readback.full_mouths(svg.parse(draw(game, 3)).insets[game.panels.size].picture) == 0
-}
-
-test "a won game's close-up shows its eaters as they are, whether buried, chewing or done" {
-  set_time_limit(120s)
-  var states = Set<(Bool, Bool)>()
-  for seed in 0..60 {
-    place = if seed < 30 { builder.build(seed) } else { samples.scribbled(seed) }
-    if solver.solve(place, rules.opening(place)) is none { continue }
-    moves = samples.greedy_moves(place)
-    turns = turns_of(place, moves)
-    [before, last] = turns.last_items(2) else panic("a win takes a turn")
-    close_up = svg.parse(draw(game_of(place, moves), seed)).insets[turns.size].picture
-    for corner in readback.expect_close_up(close_up, last, before.word) {
-      expect moves.has(:eat(corner)) and corner != before.word
-      states.add((last.flooded.has(corner), last.is_full(corner)))
-    }
-  }
-
-  expect states.size == 3
-}
-
-test "the longest row of roofs fits a narrow close-up or a wide one, at par or below" {
-  place = samples.village_of("ABCDE", pot: 'D', chewing_time: each(2, 3))
-  var moves = each<List<Move>>([eat('C'), eat('E')], [eat('C')]) + [tell('B'), tell('C')]
-  if place.chewing_times[2] == 3 { moves.push(:wait) }
-  moves.push(tell('D'))
-  turns = turns_of(place, moves)
-  sheet = svg.parse(draw(game_of(place, moves), 5))
-  readback.expect_score(sheet.insets[turns.size], turns[turns.size - 1], par: 23)
-}
-
-test "a loss has no score" {
-  lines = lines_of(draw(game_of(lane(), [:wait]), 5))
-  expect not lines.any(line => line.starts_with("Saved") or line == "Par!")
 }
 
 test "the circle around a chewing listener doesn't strike out their badge" {
@@ -379,7 +276,7 @@ test "the circle around a chewing listener doesn't strike out their badge" {
     "tell J",
     "tell D",
   ])
-  sheet = svg.parse(draw(game, 7))
+  sheet = page_of(game, 7)
   expect readback.marks(sheet)
     == [Mark { panel: 5, banner: "Last chance! Next: tell P", circled: "P" }]
   picture = sheet.insets[5].picture
@@ -395,50 +292,17 @@ test "the title can be read, however long the seed is" {
   )
 
   // Everyone in the lane chews for 2 turns anyway, so only the player's choice can change the line.
-  sheet = svg.parse(draw(Game.new(lane()), seed, pace))
+  sheet = page_of(Game.new(lane()), seed, pace)
   expect sheet.picture.labels[2].text == "Village {seed}. {chewing}"
   readback.expect_legible_page(sheet)
-}
-
-fn solved_panel(seed: Int, number: Size) -> svg.Picture {
-  place = builder.build(seed)
-  svg.parse(draw(game_of(place, samples.winning_moves(place)), seed)).insets[number].picture
-}
-
-test "a gulp doesn't cover the head of the arrow that comes up to the swallower" {
-  picture = solved_panel(1, 6)
-  expect readback.gulps(picture).size == 2
-  expect readback.arrow(picture) is some(arrow) and arrow.shows_head(picture)
-}
-
-test "the bubble doesn't cover the gulp of the villager above it" {
-  picture = solved_panel(58, 5)
-  expect readback.gulps(picture) is [gulp] and readback.shows_whole(picture, gulp)
-}
-
-test "however crowded a panel is, it shows the arrow, the gulps, the labels and the ways to the pot" {
-  seed = each(0..60)
-  place = samples.crowded(seed)
-  moves = samples.wandering_moves(place, seed)
-  sheet = svg.parse(draw(game_of(place, moves), seed))
-  turns = turns_of(place, moves)
-  for number, plain in turns {
-    holder = if plain.is_won() { turns[number - 1].word } else { plain.word }
-    readback.expect_arrow_and_gulps(sheet, sheet.insets[number], turns[max(number - 1, 0)], plain)
-    readback.expect_scene(sheet.insets[number].picture, plain, holder)
-  }
 }
 
 test "the banner doesn't cover the gulp of a swallower in the bottom row" {
   eater = "STUVWX"[each(0..6)]
   place = samples.village_of("ABCD D{Char(eater)}", pot: 'D')
   moves = [eat('C'), eat(eater), tell('B'), tell('C'), :wait]
-  sheet = svg.parse(draw(game_of(place, moves), 5))
-  turns = turns_of(place, moves)
+  sheet = page_of(game_of(place, moves), 5)
+  turns = model.turns_of(place, moves)
   expect readback.marks(sheet).map(mark => mark.panel) == [2]
   readback.expect_arrow_and_gulps(sheet, sheet.insets[2], turns[1], turns[2])
-}
-
-test "the street from Klara to the pot shows when she can win by it" {
-  expect readback.street_from_pot(solved_panel(1, 8), builder.build(1).pot, samples.at('K')) > 50
 }

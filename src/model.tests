@@ -163,6 +163,17 @@ pub fn after(village: Village, moves: [Move]) -> Model? {
   game
 }
 
+// Returns the game at the opening, and after each turn.
+pub fn turns_of(village: Village, moves: [Move]) -> List<Model> {
+  var plain = Model.new(village), turns: List<Model> = [plain]
+  for move in moves {
+    expect plain.make(move)
+    if move is not :eat(_) { turns.push(plain) }
+  }
+
+  turns
+}
+
 // Takes back this turn's orders, or else the last turn along with its orders.
 pub fn undo(edit history: List<Move>) {
   _ = history.pop()

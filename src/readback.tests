@@ -212,6 +212,12 @@ fn layers_at(picture: Picture, point: Point) -> List<Ink> {
   })
 }
 
+pub fn shows_whole_village(inset: Inset) -> Bool {
+  all_corners.all(corner => {
+    inset.view.has(spot(corner) - xy(60, 60)) and inset.view.has(spot(corner) + xy(60, 60))
+  })
+}
+
 // The banner lies on the page, on top of a scene, and mustn't cover a roof or a badge.
 pub fn expect_clear_of_banner(page: Page, inset: Inset) {
   for label in roofs(inset.picture) + badges(inset.picture) {

@@ -1,6 +1,7 @@
 // Small villages that are drawn by hand, and games to play, for the tests of every module.
 import random
 import ./best
+import ./driver
 import ./game { Game }
 import ./model
 import ./rules { Move, Position }
@@ -52,6 +53,17 @@ pub fn game_of(village: Village, moves: [Move]) -> Game {
   var game = Game.new(village)
   game.make(moves)
   game
+}
+
+// Types lines into the driver, and returns the game with the last reply.
+pub fn typed(place: Village, lines: [Text]) -> (Game, Text) {
+  var game = Game.new(place), reply = ""
+  for line in lines {
+    expect not game.is_over()
+    if driver.respond(edit game, line) is :say(text) { reply = text }
+  }
+
+  (game, reply)
 }
 
 // Returns a village on the corners A to H, with random streets and chewing times. Unlike a seeded

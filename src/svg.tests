@@ -180,6 +180,11 @@ pub fn parse(source: Str) -> Page {
   page
 }
 
+// Returns each line of lettering, in the order in which it's drawn.
+pub fn lines_of(source: Str) -> List<Text> {
+  source.split_text("aria-label='").list()[1..].map(part => Text(part.cut('\'').0))
+}
+
 // Reads a drawing that isn't a whole page.
 pub fn picture_of(drawing: Str) -> Picture {
   parse("<svg viewBox='0 0 1 1'>{drawing}</svg>").picture

@@ -1,7 +1,9 @@
+import ../builder
+import ../comic { page_of }
 import ../model { Model }
 import ../readback
-import ../samples { Slope, lattice }
-import ../svg
+import ../samples { Slope, lattice, typed }
+import ../svg { Page }
 
 test "the bubble stays in the scene and hides no street, whoever speaks and whatever runs past" {
   place = lattice([each(Slope.all), each(Slope.all)])
@@ -17,4 +19,23 @@ test "the bubble stays in the scene and hides no street, whoever speaks and what
       }
     }
   }
+}
+
+// Returns what the bubble says in each panel, with the close-up last.
+fn speech(sheet: Page) -> List<Text> {
+  sheet.insets.map(inset => Text(readback.bubble(inset.picture).text))
+}
+
+test "someone who is cut off with their mouth full can't say the word" {
+  (game, _) = typed(builder.build(13), [
+    "eat L, tell H",
+    "tell N",
+    "tell O",
+    "eat J L, tell I",
+    "tell C",
+    "tell J",
+    "eat B J, wait",
+  ])
+  expect game.position().outcome == :cut_off
+  expect speech(page_of(game, 13)).last_items(3) == ["Stop!", "Mmph!", "Mmph!"]
 }
