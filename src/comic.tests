@@ -112,9 +112,7 @@ fn expect_games_read_back(place: Village, seed: Int, pace: ChewingTime?) {
   expect_reading_order(sheet)
   readback.expect_legible_page(sheet)
   for number, plain in turns {
-    holder = if plain.is_won() { turns[number - 1].word } else { plain.word }
-    readback.expect_scene(sheet.insets[number].picture, plain, holder)
-    readback.expect_arrow_and_gulps(sheet, sheet.insets[number], turns[max(number - 1, 0)], plain)
+    readback.expect_panel(sheet, turns, number)
     expect_heading(sheet, game, number, plain)
   }
 }

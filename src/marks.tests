@@ -6,7 +6,7 @@ import ./model
 import ./notation
 import ./pen { Ink }
 import ./readback { Mark }
-import ./rules { Move }
+import ./rules { Move, Position }
 import ./samples { eat, game_of, lane, tell, typed }
 import ./solver
 import ./village { Village, all_corners }
@@ -79,35 +79,41 @@ fn expect_circles(mark: Mark, moves: [Move]) {
   }
 }
 
-fn can_be_won_after(place: Village, lines: [Text]) -> Bool {
-  solver.solve(place, typed(place, lines).0.position()) is not none
-}
+// How the driver and the comic name a goal, and the ink that it's marked in.
+data Wording { title: Text, warning: Text, ink: Ink }
 
-test "after any loss, typing the banner in place of the next turn saves the game" {
-  seed = each(0..40)
-  place = builder.build(seed)
-  lines = notation.format_turns(place, samples.losing_moves(place, seed))
+// Expects a finished game to have one legible mark, whose banner has the driver's advice. Returns
+// where the game stands after typing the banner at that panel, and after the turn that was played.
+fn type_banner(place: Village, seed: Int, moves: [Move], wording: Wording) -> (Position, Position) {
+  lines = notation.format_turns(place, moves)
   (game, reply) = typed(place, lines)
   sheet = page_of(game, seed)
   [mark] = readback.marks(sheet) else panic("one panel should be marked")
-  advice = mark.banner.trim_prefix("Last chance! Next: ")
-  expect mark.is_framed and readback.shows_whole_village(sheet.insets[mark.panel])
-  readback.expect_clear_of_banner(sheet, sheet.insets[mark.panel])
-  readback.expect_legible(sheet.insets[mark.panel].picture)
+  advice = mark.banner.trim_prefix("{wording.warning} Next: ")
   expect reply.lines().last_items(2) == [
-    "Rescue was last possible in panel {mark.panel}. Turn {mark.panel + 1} could have been: {advice}",
+    "{wording.title} was last possible in panel {mark.panel}. Turn {mark.panel + 1} could have been: {advice}",
     "Type undo to take back a turn, or quit.",
   ]
 
-  mended = lines[..mark.panel] + [advice]
-  expect typed(place, mended).0.turn() == mark.panel + 2
-  expect can_be_won_after(place, mended) and not can_be_won_after(place, lines[..=mark.panel])
-
+  inset = sheet.insets[mark.panel]
+  expect mark.is_framed and mark.inks == [wording.ink] and readback.shows_whole_village(inset)
   expect_circles(mark, notation.parse(place, advice))
+  readback.expect_clear_of_banner(sheet, inset)
+  readback.expect_legible_page(sheet)
+  readback.expect_panel(sheet, model.turns_of(place, moves), mark.panel)
+
+  (mended, _) = typed(place, lines[..mark.panel] + [advice])
+  expect mended.turn() == mark.panel + 2
+  (mended.position(), typed(place, lines[..=mark.panel]).0.position())
 }
 
-fn most_saved_after(place: Village, lines: [Text]) -> Int? {
-  best.win(place, typed(place, lines).0.position())?.saved
+test "after any loss, typing the banner in place of the next turn saves the game" {
+  set_time_limit(120s)
+  seed = each(0..40)
+  place = builder.build(seed)
+  wording = Wording { title: "Rescue", warning: "Last chance!", ink: :red }
+  (mended, played) = type_banner(place, seed, samples.losing_moves(place, seed), wording)
+  expect solver.solve(place, mended) is not none and solver.solve(place, played) is none
 }
 
 test "after any win below par, typing the banner in place of the next turn keeps par in reach" {
@@ -119,28 +125,13 @@ test "after any win below par, typing the banner in place of the next turn keeps
   var moves = samples.best_moves(place)
   moves.truncate(seed % 12)
   moves += solver.solve(place, samples.after(place, moves)) else panic("the game can be won")
-  lines = notation.format_turns(place, moves)
-  (game, reply) = typed(place, lines)
+  game = game_of(place, moves)
   if game.is_won_at_par() { return }
 
-  sheet = page_of(game, seed)
-  [mark] = readback.marks(sheet) else panic("one panel should be marked")
-  advice = mark.banner.trim_prefix("Last chance for par! Next: ")
-  expect reply.lines().has(
-    "Par was last possible in panel {mark.panel}. Turn {mark.panel + 1} could have been: {advice}"
-  )
-  expect most_saved_after(place, lines[..mark.panel] + [advice]) == game.par
-  expect most_saved_after(place, lines[..=mark.panel]) is some(saved) and saved < game.par
-  expect_circles(mark, notation.parse(place, advice))
-
-  inset = sheet.insets[mark.panel]
-  turns = model.turns_of(place, moves)
-  plain = turns[mark.panel]
-  expect mark.is_framed and mark.inks == [:blue] and readback.shows_whole_village(inset)
-  readback.expect_clear_of_banner(sheet, inset)
-  readback.expect_legible_page(sheet)
-  readback.expect_scene(inset.picture, plain, plain.word)
-  readback.expect_arrow_and_gulps(sheet, inset, turns[max(mark.panel - 1, 0)], plain)
+  wording = Wording { title: "Par", warning: "Last chance for par!", ink: :blue }
+  (mended, played) = type_banner(place, seed, moves, wording)
+  expect best.win(place, mended)?.saved == game.par
+  expect best.win(place, played)?.saved is some(saved) and saved < game.par
 }
 
 test "the banner doesn't cover the badge of an eater in the bottom row" {

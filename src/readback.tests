@@ -123,7 +123,7 @@ fn texts_at(labels: [Label], corner: Corner) -> Text {
 }
 
 // `holder` is whoever has the word, or has just said it to the pot.
-pub fn expect_scene(picture: Picture, game: Model, holder: Int) {
+fn expect_scene(picture: Picture, game: Model, holder: Int) {
   expect streets(picture).sorted() == game.streets().sorted()
   for corner in all_corners {
     expect_corner(picture, game, corner)
@@ -279,6 +279,14 @@ pub fn expect_arrow_and_gulps(page: Page, inset: Inset, before: Model, game: Mod
 
   expect needed.all(point => inset.view.has(point))
   expect not needed.any(point => page.picture.hides(0, inset.on_page(point)))
+}
+
+// `turns` has the model's game at the opening and after each turn, and panel `number` shows one.
+pub fn expect_panel(page: Page, turns: [Model], number: Size) {
+  (before, game) = (turns[max(number - 1, 0)], turns[number])
+  holder = if game.is_won() { before.word } else { game.word }
+  expect_scene(page.insets[number].picture, game, holder)
+  expect_arrow_and_gulps(page, page.insets[number], before, game)
 }
 
 // Returns how much of the way from the pot to a corner shows as bare street, with nothing over it.

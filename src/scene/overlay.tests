@@ -20,9 +20,5 @@ test "however crowded a panel is, it shows the arrow, the gulps, the labels and 
   moves = samples.wandering_moves(place, seed)
   sheet = page_of(game_of(place, moves), seed)
   turns = model.turns_of(place, moves)
-  for number, plain in turns {
-    holder = if plain.is_won() { turns[number - 1].word } else { plain.word }
-    readback.expect_arrow_and_gulps(sheet, sheet.insets[number], turns[max(number - 1, 0)], plain)
-    readback.expect_scene(sheet.insets[number].picture, plain, holder)
-  }
+  for number in 0..turns.size { readback.expect_panel(sheet, turns, number) }
 }
