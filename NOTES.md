@@ -4,8 +4,8 @@
 1. A villager can speak exactly when their mouth is empty and their house is unburied.
 2. Each turn the word passes to at most one neighbour, and the porridge spreads one street farther,
    except to a corner where someone is eating.
-3. Every seeded village can be won, with `--chew` too. One that couldn't be won at the chosen pace is
-   refused.
+3. Every seeded village can be won, with `--chew` too. One that couldn't be won at the chosen pace
+   is refused.
 4. No village can be won without eating.
 5. The solver plays by my rules. What it suggests wins when I type it, and when it says that there
    is no rescue, there is none.
@@ -18,15 +18,15 @@
    never played that turn.
 10. Nothing in the comic covers the arrow's head or a "Gulp".
 11. Par is exact: some game saves that many, and none saves more.
-12. If I follow `best` turn by turn, I save the number that it promised, and no other play from there
-    saves more.
+12. If I follow `best` turn by turn, I save the number that it promised, and no other play from
+    there saves more.
 13. With `--chew N`, every mouthful lasts exactly N turns.
 
 ## Other rules
 
 ### Villages
-- A village is a grid of 6 by 4 corners, and the pot has one to itself and more neighbours than there
-  are spoons.
+- A village is a grid of 6 by 4 corners, and the pot has one to itself and more neighbours than
+  there are spoons.
 - No village is won by rushing the word down a shortest route while its messengers eat as the
   porridge reaches them. In the solver's answer, at least two messengers eat. Neither need be true
   with `--chew`.
@@ -65,8 +65,8 @@
   it nears the pot, but a marked panel, and the last turn of a game that isn't won, show the whole
   village.
 - A game that's still lost or won ends with a close-up, which shows villagers as the game left them:
-  buried, chewing or neither. A win's has whoever told the pot and, in a wide panel, up to two of the
-  other eaters.
+  buried, chewing or neither. A win's has whoever told the pot and, in a wide panel, up to two of
+  the other eaters.
 - A win's close-up also gives the number saved, the par, and a row of small roofs: one with the
   initial of each saved villager, and an empty outline for each that the win fell short by. Only a
   win at par is celebrated.
@@ -81,9 +81,9 @@
 - A "Gulp" goes under the chin of whoever swallowed. If there's no room, it shrinks, and moves to a
   corner of their wall or beside their roof. It may lie on a street, so long as some of the street
   shows. A panel that closes in keeps the swallower in sight.
-- A street is laid over the porridge from the pot to each neighbour who is standing and isn't
-  chewing, and to nobody else. A mark's circle may cross it. Porridge may hide any other street, and
-  so may cheeks if both of its villagers are chewing.
+- Some of each street between two standing houses shows, unless both villagers are chewing. A street
+  is also laid over the porridge from the pot to each neighbour who is standing and isn't chewing,
+  and to nobody else. A mark's circle may cross it. Porridge may hide any other street.
 
 ### Files and exit codes
 - The comic goes only to a file. It replaces any file of its name, even the one that the moves came

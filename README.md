@@ -1,127 +1,119 @@
 # Not With Your Mouth Full
 
-A magic pot is burying the village in porridge, and only the old woman at its edge knows the word
-that stops it. Pass the word from door to door, through the same villagers that you need to eat back
-the flood. Every game is drawn as an SVG comic in fat felt-tip.
+This is a puzzle that you play in a terminal. A magic pot is burying a village in porridge, and only
+the old woman at its edge knows the word that stops it. You pass the word from door to door, through
+the same villagers that you need to eat back the flood, and nobody can speak with their mouth full.
+Every game is drawn as an SVG comic in fat felt-tip.
+
+## A first turn
+Build the program, and play one turn in village 3.
 
     stet build && cp tmp/main tmp/mouthful
+    echo 'eat L Q, tell B' | tmp/mouthful play 3
 
-    tmp/mouthful play 3                    # play village 3, and draw it in comic.svg
-    tmp/mouthful solve 3 --out solved.svg  # print the moves that win it, and draw those
-    tmp/mouthful best 3                    # the same for the win that saves the most villagers
-    tmp/mouthful play 3 --chew 4           # village 3 again, with everyone chewing for 4 turns
-    printf 'eat L Q, tell B\ntell C\ntell D\n' | tmp/mouthful play 3   # lose in three turns
+It prints a list of commands and the village as it begins, and then what your turn did.
 
-Any 64-bit integer is a seed. When you play at a keyboard, the comic is redrawn after every turn, so
-you can reload it in a browser and use it as your board. The driver also prints a map. When the
-moves come from a pipe or a file, the first line that's refused stops the game, with exit code 1.
+    Turn 1: Lutz and Quinn tuck in. Old Agnes tells Bram.
 
-`--chew N`, before or after any command, makes everyone chew for N turns, where N is 2, 3 or 4. The
-streets, the pot and the old woman stay where the seed has them, and par and all advice go by the new
-pace, which the comic gives under its title. A village may then be easy enough to rush. It may also
-have no way to win, as village 1 has none with `--chew 4`, and then the program says so and exits
-with 2. Try another N or another seed.
+        A2 ----- *B2 ------ C3 ------ D3        E2 ------ F3
+        |         |         |         |      /  |         |
+        |         |         |         |   /     |         |
+        G2 ------ H2        I3        J3 ------ K2 ----- (L2)
+        |         |         |         |         |         |
+        |         |         |         |         |         |
+        M4        N3 ------ O4 ------ P2 ----- (Q2) ---- POT
+        |      /            |  \      |         |
+        |   /               |     \   |         |
+        S2 ------ T3 ------ U4 ------ V3 ------ W4 ----- ~~~~
+
+    Bram can tell: A C H
+    Chewing: L for 1 turn, Q for 1 turn
+    Buried this turn unless they eat: W
+    Free spoons: 0
+    The comic is in comic.svg
+
+The lines are streets, and each villager has an initial and a chewing time, so `B2` is Bram, who
+takes two turns over a mouthful. The star shows that he has the word. Lutz and Quinn are in brackets
+because their mouths are full, and they have held back the porridge. Nobody ate at the corner below
+the pot, so it's buried under `~~~~`.
 
 ## How to play
-Each villager has an initial and a chewing time, as in `K2`. Type one turn on a line, as in
-`eat K L, tell B`.
+Run `tmp/mouthful play 3`, and type one turn on each line. The comic is redrawn after every turn, so
+you can keep comic.svg open in a browser and reload it. A turn goes like this.
 
-1. **`eat K`** orders K to eat. They need porridge next door, an empty mouth, and one of the
-   village's two spoons. They keep the spoon, and chew for 2, 3 or 4 turns, counting this one.
-2. **`tell B`** passes the word to an unburied neighbour, and **`wait`** leaves it where it is.
-   Nobody can speak with their mouth full, but they can listen.
-3. The porridge then spreads one street, and buries everyone it reaches who isn't chewing. Someone
-   who has just swallowed can speak, or eat again, before it gets them.
+1. You may order villagers to eat, as in **`eat L Q`**. Each needs porridge next door, an empty
+   mouth, and one of the village's two spoons. They keep the spoon while they chew, which takes 2, 3
+   or 4 turns, counting this one.
+2. You pass the word to an unburied neighbour with **`tell B`**, or leave it where it is with
+   **`wait`**. Someone with a full mouth can't speak, but they can listen.
+3. The porridge spreads one street, and buries everyone it reaches who isn't chewing. Someone who
+   has just swallowed can speak, or eat again, before it gets them.
 
-**`tell pot`**, from one of its neighbours, wins. You lose if the word is buried, or if no unburied
-route leads from it to the pot. The comic then marks the last panel where rescue was still possible,
-and the turn that you should have played. Type `undo` until you're back there, and try it.
+You win by typing **`tell pot`** when one of its neighbours has the word. That saves everyone who is
+still unburied, chewing or not. A village's **par**, which you're told at the start, is the most
+that any win saves. A win at par ends the program, and nothing more is read.
 
-A win saves everyone who is still unburied, and a village's **par** is the most that any win saves.
-If you win below par, the comic marks the last chance for par in blue, and you can `undo` and try
-again. Type `best` to hear how many can still be saved, and what to play this turn.
+You lose if the word is buried, or if no unburied route leads from it to the pot. The comic then
+marks in red the last panel where rescue was still possible, and gives the turn that you should have
+played. If you win below par, it marks the last chance for par in blue. Either way, you can type
+`undo` until you're back there, and try again.
 
-You can also type `hint`, `solve`, `undo`, `map`, `help` and `quit`.
+If you're stuck, `hint` suggests this turn's moves, and `solve` finishes the game. `best` says how
+many can still be saved, and what to play this turn to save them. You can also type `map`, `help`
+and `quit`.
+
+## Other ways to run it
+The number after the command is a seed, and any 64-bit integer gives a village.
+
+    tmp/mouthful solve 3 --out solved.svg  # print the moves that win, and draw them in solved.svg
+    tmp/mouthful best 3                    # print and draw the win that saves the most villagers
+    tmp/mouthful play 3 --chew 4           # play with everyone chewing for 4 turns
+
+A line is refused if it isn't understood or has a forbidden move. When the moves come from a pipe or
+a file, the first such line stops the game, with exit code 1.
+
+`--chew N` goes before or after any command, and N is 2, 3 or 4. It changes only the chewing times,
+and par, the advice and the marks go by the new ones. A village may then be easy to rush, or have no
+way to win, as village 1 has none with `--chew 4`. If it can't be won, the program says so and exits
+with 2. [NOTES.md](NOTES.md) has the finer rules.
 
 ## What's proved
 The proofs cover what the program works out. Reading your command line and moves, and printing or
 drawing the answers, are only tested.
 
-**The rules.** The driver and the solver make every move by the same rules, in src/rules.stet.
-- A game opens with only the pot's corner buried, every mouth empty and the word at the old woman's.
-- Whoever has the word can pass it to an unburied neighbour, or to the pot next door, exactly when
-  their own mouth is empty and their house is unburied. The word moves in no other way.
-- A villager may eat exactly when their house is unburied, their mouth is empty, there's porridge
-  next door and a spoon is free. That fills their mouth for their chewing time, and nobody else's.
-  No more than two ever chew at once, and nobody is buried while they chew.
-- Each turn, the porridge spreads exactly one street, except to those who are chewing. Telling the
-  pot stops it before it spreads again.
-- A game is won exactly when the pot is told. It's lost exactly when the word is buried, or no
-  unburied route leads from it to the pot, and playing on could then never win. You can always wait
-  until the game is over, and can do nothing after that.
-- No village can be won without eating.
+- **Every move follows the rules,** which the driver and the solver share in src/rules.stet. The
+  proofs say exactly who may eat and speak, how the porridge spreads, and when a game is won or
+  lost. Playing on after a loss could never win.
+- **Every game begins in a village that can be won,** and no village can be won without eating.
+- **The solver is right.** Its moves win, and when it finds no rescue, there is none. It finds the
+  last panel from which you could have won, and the last from which you could have reached par.
+- **Par is exact, and `best` keeps its promise.** If you can still win, `best` finds a win. No other
+  saves more, or as many in fewer turns, and asking again each turn saves as many just as soon.
+- **The game's record is true.** A line's moves are all made or none are, each panel is what one
+  turn makes of the panel before, and undo takes back just this turn's orders or else the last turn.
+- **The text for the bubble** is the word exactly when its holder can speak, until the game is won.
+- **With `--chew N`,** every mouthful lasts exactly N turns, unless the game ends first. Changing a
+  village's pace changes nothing else, and is refused exactly when it couldn't then be won.
+- **If a piped game exits with 0,** every move that it read was understood and allowed. You may
+  still have lost, and lines after `quit` or a win at par aren't read.
 
-**The solver and the panels.**
-- The solver's moves win, and when it finds no rescue, no list of moves wins.
-- After any mix of moves, refusals and undo, panel 0 is the opening, and each later panel is what
-  one turn's moves make of the panel before.
-- A line's moves are all recorded if the rules allow them, and otherwise nothing changes. Undo takes
-  back this turn's orders, or else the last turn, and nothing more. A turn, even a losing one, adds
-  one panel and changes no other.
-- After a loss, the solver finds the last panel from which you could still have won.
-- Par is exact: some win saves that many, and none saves more.
-- If you can still win, `best` finds a win, and it saves the number promised. No other win saves
-  more, and none saves as many in fewer turns.
-- If you follow `best` and ask again each turn, you still save that number, and win just as soon.
-- The solver finds the last panel from which you could still have reached par, and the best win from
-  there.
-- Until the game is won, the text for the bubble is the word exactly when its holder can speak.
-
-**One chewing time.**
-- Every game begins in a village that can be won, with or without `--chew`.
-- With `--chew N`, every mouthful lasts exactly N turns, unless the game ends first.
-- Changing a village's pace leaves its streets, its pot and its old woman alone, and is refused
-  exactly when the village couldn't then be won. That the command does this to your seed's village,
-  and then plays it or reports the refusal, is only tested.
-
-**The driver.**
-- If a piped game exits with 0, every move that it read was understood and allowed. That doesn't
-  mean that you won, or that every line was read: it stops reading at `quit` or a win at par.
-
-## What's checked on every run
-Villages are drawn from the seed until one passes the builder's checks. That this search ends is
-only tested, and it takes a fraction of a second.
-- It's proved that a village which passes can be won, that its streets run both ways, and that the
-  old woman lives in its first column, at least seven streets from the pot.
-- The pot has more neighbours than there are spoons, no rush wins, and at least two messengers eat
-  in the solver's answer. That these checks are right is only tested, on over a hundred seeds.
-  The last two go by the seed's own chewing times, and needn't hold with `--chew`.
+Each village is checked on every run, since the builder draws them from the seed until one passes.
+It's proved that a village which passes can be won, that its streets run both ways, and that the old
+woman lives in its first column, at least seven streets from the pot.
 
 ## What's only tested
-Many tests compare the game with a separate, plain model, move by move, in small random villages
-and in seeded ones.
-- That the solver's list of moves is a shortest one.
-- That ties between best wins go to the fewest moves, and then to the preferred move.
-- Reading what you type, and that the driver passes it on to the game, refused lines and undo too.
-- That a piped game stops at its first refused line, names it, and draws the turns before it.
-- That the driver reads on after a loss or a win below par, and that undoing either leaves no trace
-  in what's printed or drawn.
-- The text map and the comic. Tests read seeded games back from both: the streets, chewing times,
-  buried houses, full mouths, free spoons and who has the word.
-- That the close-up shows villagers as the game left them, and that a win's has the score, a roof for
-  each saved villager, an outline for each that it fell short by, and a cheer only at par.
-- That the bubble hides no street, and no shape, line or lettering spoils a roof's label, a chewing
-  badge, the bubble or a caption.
-- That the arrow goes the way the word went, that each "Gulp" is beside whoever swallowed, and that
-  nothing covers or cuts off the arrow's head or a "Gulp".
-- That a street between two standing houses shows in the comic, unless both are chewing. Then their
-  cheeks can hide it. A street from the pot shows through the porridge just when its villager is
-  standing and isn't chewing, and porridge can hide any other. The text map shows a street until
-  both of its ends are buried.
-- The red mark: that it's on the solver's panel and no other, that typing its advice saves the game,
-  and that it circles just those whom the advice names.
-- The blue mark: that only a win below par has one, that it's on the panel that the search picked,
-  that typing its advice keeps par in reach, and that it circles just those whom the advice names.
-- That every seed keeps its village, and that the same seed and moves give the same comic.
-- Reading `--chew`, that a wrong or refused N exits with 2 and saves no comic, and that the map and
-  the comic show the pace.
+Many tests compare the game with a separate, plain model, or read the map and the comic back as a
+player would. `stet prove` runs the proofs, and `stet test --scripts` runs these.
+
+- **The builder** finishes its search, and gives a seed the same village every time. The pot can't
+  be shut in, and at the seed's own pace no rush wins and at least two messengers eat.
+- **The solver's** list of moves is a shortest one, and ties between best wins go as NOTES.md says.
+- **The driver** passes on what you type, stops a piped game at its first refused line, and reads on
+  after a loss or a win below par. Undoing either leaves no trace.
+- **The map and the comic** show the game as it stands, with the score in a win's close-up. The
+  captions, roof labels, badges and bubble can be read, nothing covers the arrow's head or a "Gulp",
+  and streets show as NOTES.md says. The same seed and moves give the same comic.
+- **Each mark** is in the right games and on the panel that the search picked. It circles just those
+  whom its advice names, and typing that advice saves the game or keeps par in reach.
+- **The command line** is read correctly. `--chew` is applied to your seed's village, and a wrong or
+  refused N exits with 2 and saves no comic.

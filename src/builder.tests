@@ -65,7 +65,7 @@ fn model_rush_wins(place: Village, route: [Corner]) -> Bool {
   game.is_won()
 }
 
-// These are the promises in NOTES.md, with its numbers and none of the builder's helpers.
+// These are the promises in README.md and NOTES.md, checked with none of the builder's helpers.
 fn expect_puzzle(place: Village) {
   routes = shortest_routes(place)
   expect "AGMS".contains(village.initial(place.old_woman))
